@@ -1,0 +1,90 @@
+// A building's footprint, which all of its floors share.
+import graph
+import ./grid { Square }
+
+pub type Length = Int where it >= 1, "must be at least 1"
+
+// The squares are all in one piece, which touches each side of a box of this width and depth.
+pub type Outline {
+  pub readonly width: Length,
+  pub readonly depth: Length,
+  pub readonly squares: Set<Square>,
+}
+
+pub type OutlineError = empty | in_pieces | unknown_symbol(line: Int)
+
+pub OutlineError is Shown {
+  fn text(self) -> LogLine {
+    match self {
+      :empty => "the outline has no squares"
+      :in_pieces => "the outline isn't all in one piece"
+      :unknown_symbol(line) => "line {line} of the outline may have only #, periods and spaces"
+    }
+  }
+}
+
+pub type Shape = rectangle | l | t | u | h | cross | courtyard
+
+fn Shape.covers(self, square: Square, width: Length, depth: Length) -> Bool {
+  is_center = width / 3 <= square.x < width - width / 3
+  is_middle = depth / 3 <= square.y < depth - depth / 3
+  is_in_stem = width / 4 <= square.x < width - width / 4
+  is_south = square.y >= depth / 2
+  match self {
+    :rectangle => true
+    :l => is_south or square.x < width - width / 2
+    :t => is_in_stem or not is_south
+    :u => is_south or not is_center
+    :h => is_middle or not is_center
+    :cross => is_in_stem or depth / 4 <= square.y < depth - depth / 4
+    :courtyard => not (is_center and is_middle)
+  }
+}
+
+pub fn Outline.of_shape(shape: Shape, width: Length, depth: Length) -> Outline {
+  var squares = List<Square>()
+  for y in 0..depth {
+    for x in 0..width {
+      if shape.covers(Square { x, y }, width, depth) { squares.push(Square { x, y }) }
+    }
+  }
+
+  Outline.of_squares(squares)
+}
+
+// Reads a drawing that has a # for each square indoors, and a period or a space for the others.
+pub fn Outline.parse(drawing: Str) -> Outline {
+  var squares = List<Square>()
+  for y, line in drawing.lines() {
+    for x, symbol in line.bytes {
+      match symbol {
+        '#' => squares.push(Square { x, y })
+        '.' | ' ' => {}
+        else => fail OutlineError.unknown_symbol(y + 1)
+      }
+    }
+  }
+
+  Outline.of_squares(squares)
+}
+
+// Drops any margin around the squares.
+fn Outline.of_squares(squares: [Square]) -> Outline {
+  first = squares.first() else fail OutlineError.empty
+  var low = first, high = first
+  for square in squares {
+    low = Square { x: min(low.x, square.x), y: min(low.y, square.y) }
+    high = Square { x: max(high.x, square.x), y: max(high.y, square.y) }
+  }
+
+  // Stairs and elevators only go straight up, so nothing could link two pieces.
+  indoors = Set.of(squares)
+  piece = graph.reachable([first], square => square.neighbors().filter(next => indoors.has(next)))
+  if piece.size < indoors.size { fail OutlineError.in_pieces }
+
+  Outline {
+    width: high.x - low.x + 1,
+    depth: high.y - low.y + 1,
+    squares: Set.of(squares.map(square => square.shifted(-low.x, -low.y))),
+  }
+}

@@ -1,0 +1,63 @@
+// A finished building, and the rules for moving through it. A route lists each place that it
+// visits.
+import ./grid { Place }
+import ./outline { Outline }
+import ./shafts { Shafts }
+
+// No passage leads outdoors, or into an elevator on a floor that it skips.
+pub data Building {
+  outline: Outline,
+  floors: Int,
+  shafts: Shafts,
+  passages: Set<(Place, Place)>,  // Gaps in the walls, each listed in just one direction.
+  entrance: Place,
+  goal: Place,
+}
+  where every passage in passages {
+    [passage.0, passage.1].all(end => {
+      1 <= end.floor <= floors and outline.squares.has(end.square) and not shafts.skip(end)
+    })
+  }
+
+pub spec fn Building.is_step(self, from: Place, to: Place) -> Bool {
+  from.floor == to.floor
+    and (from.square.x - to.square.x).abs() + (from.square.y - to.square.y).abs() == 1
+    and (@passages.has((from, to)) or @passages.has((to, from)))
+}
+
+// A flight of stairs counts as a ride too.
+pub spec fn Building.is_ride(self, from: Place, to: Place) -> Bool {
+  from.floor != to.floor
+    and any shaft in @shafts.all { shaft.stops_at(from) and shaft.stops_at(to) }
+}
+
+pub spec fn Building.is_route(self, route: [Place]) -> Bool {
+  route.size > 0 and route[0] == @entrance and every i in 1..route.size {
+    @is_step(route[i - 1], route[i]) or @is_ride(route[i - 1], route[i])
+  }
+}
+
+pub spec fn Building.is_solution(self, route: [Place]) -> Bool {
+  @is_route(route) and route[route.size - 1] == @goal
+}
+
+pub fn Building.is_open(self, from: Place, to: Place) -> Bool {
+  claim result == @is_step(from, to)
+
+  from.floor == to.floor
+    and from.square.distance(to.square) == 1
+    and (@passages.has((from, to)) or @passages.has((to, from)))
+}
+
+pub fn Building.is_solved_by(self, route: [Place]) -> Bool {
+  claim result == @is_solution(route)
+
+  if route.first() != @entrance or route.last() != @goal { return false }
+  for i in 1..route.size {
+    (from, to) = (route[i - 1], route[i])
+    is_allowed = if from.floor == to.floor { @is_open(from, to) } else { @shafts.join(from, to) }
+    if not is_allowed { return false }
+  }
+
+  true
+}

@@ -1,0 +1,30 @@
+// Small buildings for the tests, each one square deep.
+import ./building { Building }
+import ./grid { Place, Square }
+import ./outline { Outline }
+import ./shafts { Shaft, Shafts }
+
+pub fn at(floor: Int, x: Int) -> Place { Square { x, y: 0 }.on(floor) }
+
+pub fn shaft(x: Int, stops: List<Int>) -> Shaft { Shaft { square: Square { x, y: 0 }, stops } }
+
+// The only way from the entrance (e) to the goal (g) is by elevator A, and then stairs B and C.
+//
+//   x        0 1 2 3 4 5 6
+//   floor 3  .-A-B C-g-.-.
+//   floor 2  . # B-C .-.-.
+//   floor 1  e-A-.-.-.-.-.
+pub fn one_detour() -> Building {
+  var shafts = Shafts(), passages = Set<(Place, Place)>()
+  for each in [shaft(1, [1, 3]), shaft(2, [2, 3]), shaft(3, [2, 3])] { shafts.add(each) }
+  for (floor, west, east) in [(1, 0, 6), (2, 2, 3), (2, 4, 6), (3, 0, 2), (3, 3, 6)] {
+    for x in west..east { passages.add((at(floor, x), at(floor, x + 1))) }
+  }
+
+  outline = Outline.parse("#######")
+  Building { outline, floors: 3, shafts, passages, entrance: at(1, 0), goal: at(3, 4) }
+}
+
+pub fn one_detour_route() -> List<Place> {
+  [at(1, 0), at(1, 1), at(3, 1), at(3, 2), at(2, 2), at(2, 3), at(3, 3), at(3, 4)]
+}

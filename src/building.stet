@@ -31,10 +31,14 @@ pub spec fn Building.is_ride(self, from: Place, to: Place) -> Bool {
     and any shaft in @shafts.all { shaft.stops_at(from) and shaft.stops_at(to) }
 }
 
+pub spec fn Building.is_move(self, from: Place, to: Place) -> Bool {
+  @is_step(from, to) or @is_ride(from, to)
+}
+
 pub spec fn Building.is_route(self, route: [Place]) -> Bool {
-  route.size > 0 and route[0] == @entrance and every i in 1..route.size {
-    @is_step(route[i - 1], route[i]) or @is_ride(route[i - 1], route[i])
-  }
+  route.size > 0
+    and route[0] == @entrance
+    and every i in 1..route.size { @is_move(route[i - 1], route[i]) }
 }
 
 pub spec fn Building.is_solution(self, route: [Place]) -> Bool {
@@ -47,6 +51,20 @@ pub fn Building.is_open(self, from: Place, to: Place) -> Bool {
   from.floor == to.floor
     and from.square.distance(to.square) == 1
     and (@passages.has((from, to)) or @passages.has((to, from)))
+}
+
+// The places that are one step or one ride away.
+pub fn Building.moves(self, from: Place) -> List<Place> {
+  claim every to: Place {
+    if @is_move(from, to) { result.has(to) }
+  }
+
+  var moves = from.neighbors().filter(to => @is_open(from, to))
+  if @shafts.find(from) is some(index) and not @shafts.skip(from) {
+    moves += @shafts.all[index].landings().filter(to => to != from)
+  }
+
+  moves
 }
 
 pub fn Building.is_solved_by(self, route: [Place]) -> Bool {

@@ -28,3 +28,11 @@ pub fn one_detour() -> Building {
 pub fn one_detour_route() -> List<Place> {
   [at(1, 0), at(1, 1), at(3, 1), at(3, 2), at(2, 2), at(2, 3), at(3, 3), at(3, 4)]
 }
+
+// Adds a shaft, and walls it in on the floors that it skips.
+pub fn with_shaft(building: Building, added: Shaft) -> Building {
+  var shafts = building.shafts, passages = building.passages
+  shafts.add(added)
+  passages.retain(((from, to)) => not shafts.skip(from) and not shafts.skip(to))
+  Building { ..building, shafts, passages }
+}

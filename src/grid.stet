@@ -17,6 +17,11 @@ pub fn Square.neighbors(self) -> [Square; 4] {
 // The number of steps between two squares, if there were no walls.
 pub fn Square.distance(self, other: Square) -> Int { (@x - other.x).abs() + (@y - other.y).abs() }
 
+// With no others, every square is equally far away.
+pub fn Square.distance_to_nearest(self, others: [Square]) -> Int {
+  others.map(other => @distance(other)).min() else Int.max_value()
+}
+
 pub fn Square.on(self, floor: Int) -> Place { Place { floor, square: self } }
 
 pub fn Place.neighbors(self) -> List<Place> { @square.neighbors().map(next => next.on(@floor)) }

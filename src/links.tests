@@ -1,0 +1,39 @@
+import ./outline { Outline }
+import ./search { survey }
+
+type Floors = Int where 2 <= it <= 9
+
+test "every proposed shaft stops on its own floor, and stays in the building" (
+  floors: Floors,
+  seed: u64,
+) {
+  var rng = random.new(seed)
+  floor = rng.between(1, floors)
+  proposed = stops_to_try(floor, floors, edit rng)
+  expect not proposed.is_empty()
+  for stops in proposed {
+    expect are_valid_stops(stops) and stops.has(floor) and stops.all(stop => stop <= floors)
+  }
+}
+
+test "a wing's depth is its fewest floor changes, even after loops are added" {
+  var rng = random.new(each(0..10))
+  var draft = Draft(Outline.of_shape(:rectangle, 10, 10), 5, 4, edit rng)
+  tree = Tree.grow(edit draft, edit rng)
+  tree.add_loops(5, edit draft, edit rng)
+  goal = tree.choose_goal(draft, 1) else panic("some wing needs a detour")
+  building = draft.finish(goal, edit rng) else panic("there's room for the goal")
+
+  fewest = survey(building, :floor_changes).fewest
+  for id, branch in tree.branches {
+    wing = draft.wings[id]
+    expect fewest[wing.doorsteps[0].on(wing.floor)] == branch.depth
+  }
+}
+
+test "no goal has as many detours as its floor has wings" {
+  var rng = random.new(1)
+  var draft = Draft(Outline.of_shape(:rectangle, 10, 10), 4, 3, edit rng)
+  tree = Tree.grow(edit draft, edit rng)
+  expect tree.choose_goal(draft, 3) is none
+}

@@ -55,7 +55,7 @@ fn Tree.branch_out(edit self, from: WingId, edit draft: Draft, edit rng: Rng) ->
   reached
 }
 
-// Adds up to `count` shafts that close loops, so that following one wall doesn't solve the maze.
+// Adds up to `count` shafts that close loops, so that not every false trail is a dead end.
 // Each joins wings of equal depth, so the best route stays the only best one. But it may open a
 // longer way around a detour, and then the building is rejected.
 pub fn Tree.add_loops(self, count: Int, edit draft: Draft, edit rng: Rng) {

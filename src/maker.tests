@@ -1,0 +1,65 @@
+import ./model { Model, comebacks }
+import ./outline { Shape }
+
+type Side = Int where 8 <= it <= 12
+type FewFloors = Int where 2 <= it <= 6
+
+fn model_of(building: Building) -> Model {
+  var links = building.passages.keys()
+  for shaft in building.shafts.all {
+    for i, high in shaft.stops {
+      for low in shaft.stops[..i] { links.push((shaft.square.on(low), shaft.square.on(high))) }
+    }
+  }
+
+  Model { links, entrance: building.entrance, goal: building.goal }
+}
+
+test "a maze is what it says it is, to a solver that tries every way" (
+  shape: Shape,
+  width: Side,
+  depth: Side,
+  floors: FewFloors,
+  grade: Grade,
+  seed: u64,
+) {
+  made = make(Outline.of_shape(shape, width, depth), floors, grade, seed)
+  found = model_of(made.building).explore()
+  expect found.fewest_floor_changes() == made.floor_changes
+  expect found.best_routes() == [made.route]
+  expect found.fewest_comebacks() == Int(grade) + 1
+  expect comebacks(made.route) == Int(grade) + 1
+
+  shafts = made.building.shafts.all
+  skipped = shafts.sum(shaft => shaft.top() - shaft.bottom() + 1 - shaft.stops.size)
+  expect found.reached.size + skipped == floors * made.building.outline.squares.size
+  expect shafts.any(shaft => shaft.is_stair())
+  expect (skipped > 0) == (floors > 2)
+}
+
+test "the seed decides the maze" {
+  footprint = Outline.of_shape(:rectangle, 8, 8)
+  expect make(footprint, 3, :medium, 1).building == make(footprint, 3, :medium, 1).building
+  expect make(footprint, 3, :medium, 1).route != make(footprint, 3, :medium, 2).route
+}
+
+test "some drafts have a shortcut, and just those are rejected for one" {
+  var shortcuts = 0
+  for seed in 0..300 {  // Only a few drafts in a hundred have one.
+    var rng = random.new(seed)
+    building = propose(Outline.of_shape(:rectangle, 9, 9), 4, :medium, edit rng) else continue
+    if model_of(building).explore().solutions.any(route => comebacks(route) < 2) {
+      expect judge(building, :medium) fails :shortcut
+      shortcuts += 1
+    } else {
+      expect judge(building, :medium).building == building
+    }
+  }
+
+  expect shortcuts > 0
+}
+
+test "a building with no room for a maze gets none" {
+  cramped = Outline.parse(each("#", "##", "##\n##"))
+  expect make(cramped, 3, each(Grade.all), 1) fails NoMazeFound {}
+}

@@ -12,7 +12,7 @@ pub fn placed(x: Int, y: Int, content: Html) -> Html {
 // Centered, and small enough that all of it fits in a symbol.
 pub fn lettering(text: Str, color: Str) -> Html {
   size = match text.size {
-    1 => 14
+    0 | 1 => 14
     2 => 11
     else => 24 / text.size
   }

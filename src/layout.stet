@@ -1,0 +1,86 @@
+// Arranges pieces of SVG on a page.
+import markup
+import ./symbols { ink, placed }
+
+// A drawing whose top left corner is at the origin.
+pub data Block { width: Int, height: Int, content: Html }
+
+// The viewer picks the font, so a line's width is a generous guess.
+pub fn line(text: Str, size: Int = 14, color: Str = ink, is_bold: Bool = false) -> Block {
+  weight = if is_bold { "bold" } else { "normal" }
+  percent_of_size = if is_bold { 62 } else { 54 }
+  Block {
+    width: (text.char_count() * size * percent_of_size).ceil_div(100),
+    height: size * 4 / 3,
+    content: "<text y='{size}' font-size='{size}' font-weight='{weight}' fill='{color}'>{text}</text>",
+  }
+}
+
+const icon_size = 28
+const icon_gap = 6
+
+// Puts a symbol, which is drawn around the origin, to the left of its caption.
+pub fn captioned(icon: Html, caption: Block) -> Block {
+  height = max(icon_size, caption.height)
+  words = placed(icon_size + icon_gap, (height - caption.height) / 2, caption.content)
+  Block {
+    width: icon_size + icon_gap + caption.width,
+    height,
+    content: "{placed(icon_size / 2, height / 2, icon)}{words}",
+  }
+}
+
+pub fn widest(blocks: [Block]) -> Int { blocks.map(block => block.width).max() else 0 }
+
+pub fn tallest(blocks: [Block]) -> Int { blocks.map(block => block.height).max() else 0 }
+
+// Lays blocks out in reading order, in columns of equal width.
+pub fn rows(blocks: [Block], columns: Int, gap: Int, row_gap: Int) -> Block {
+  require columns >= 1
+
+  if blocks.is_empty() { return Block { width: 0, height: 0, content: "" } }
+  pitch = widest(blocks) + gap
+  var drawn = List<Html>(), top = 0
+  for row in blocks.chunks(columns) {
+    for column, block in row { drawn.push(placed(column * pitch, top, block.content)) }
+    top += tallest(row) + row_gap
+  }
+
+  Block {
+    width: min(columns, blocks.size) * pitch - gap,
+    height: top - row_gap,
+    content: "{drawn}",
+  }
+}
+
+pub fn stack(blocks: [Block], gap: Int) -> Block { rows(blocks, 1, 0, gap) }
+
+// Uses as many columns as fit in the width, and at least one.
+pub fn flow(blocks: [Block], width: Int, gap: Int, row_gap: Int) -> Block {
+  rows(blocks, max(1, (width + gap) / (widest(blocks) + gap)), gap, row_gap)
+}
+
+const margin = 40
+
+pub fn svg_file(title: Str, body: Block) -> Text {
+  width = body.width + 2 * margin
+  height = body.height + 2 * margin
+  page: Html = """
+    <svg xmlns='http://www.w3.org/2000/svg' width='{width}' height='{height}' viewBox='0 0 {width} {height}' font-family='Helvetica, Arial, sans-serif'>
+    <title>{title}</title>
+    <rect width='{width}' height='{height}' fill='#ffffff'/>
+    {placed(margin, margin, body.content)}</svg>
+
+    """
+  page.xml()
+}
+
+test "each row is as tall as its tallest block, and each column as wide as the widest of all" {
+  blocks =
+    [(10, 5), (30, 8), (20, 2)].map(((width, height)) => Block { width, height, content: "" })
+  laid = flow(blocks, each(64, 97), 4, 1)
+  expect (laid.width, laid.height) == (64, 11)
+  expect ["(0 0)", "(34 0)", "(0 9)"].all(corner => laid.content.text().contains(corner))
+  expect flow(blocks, 1, 4, 1).height == 17
+  expect stack([], 9).height == 0
+}

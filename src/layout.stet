@@ -57,7 +57,19 @@ pub fn stack(blocks: [Block], gap: Int) -> Block { rows(blocks, 1, 0, gap) }
 
 // Uses as many columns as fit in the width, and at least one.
 pub fn flow(blocks: [Block], width: Int, gap: Int, row_gap: Int) -> Block {
-  rows(blocks, max(1, (width + gap) / (widest(blocks) + gap)), gap, row_gap)
+  rows(blocks, columns_that_fit(blocks, width, gap), gap, row_gap)
+}
+
+// Like `flow`, but fills each column before the next, as a newspaper does.
+pub fn columns(blocks: [Block], width: Int, gap: Int) -> Block {
+  require not blocks.is_empty()
+
+  count = columns_that_fit(blocks, width, gap)
+  rows(blocks.chunks(blocks.size.ceil_div(count)).map(column => stack(column, 0)), count, gap, 0)
+}
+
+fn columns_that_fit(blocks: [Block], width: Int, gap: Int) -> Int {
+  max(1, (width + gap) / (widest(blocks) + gap))
 }
 
 const margin = 40
@@ -82,5 +94,6 @@ test "each row is as tall as its tallest block, and each column as wide as the w
   expect (laid.width, laid.height) == (64, 11)
   expect ["(0 0)", "(34 0)", "(0 9)"].all(corner => laid.content.text().contains(corner))
   expect flow(blocks, 1, 4, 1).height == 17
+  expect columns(blocks, 64, 4).height == 13
   expect stack([], 9).height == 0
 }

@@ -1,8 +1,9 @@
 // floormaze [OPTIONS]
 //
-// Makes a maze on several floors, and prints or saves it as SVG.
+// Makes a maze on several floors, and prints or saves it as SVG, with a key if one is asked for.
 import cli
 import io
+import ./key
 import ./maker { Floors, NoMazeFound }
 import ./maze { Grade }
 import ./outline { Length, Outline, OutlineError, Shape }
@@ -23,6 +24,7 @@ data Options {
   grade: Grade = :medium,  // leave the goal's floor and come back 1, 2, 3 or 4 times
   seed: u64?,              // makes the same maze again (a new one by default)
   out: cli.File?,          // where to save the puzzle, in place of printing it
+  key: cli.File?,          // where to save the answer key
 }
   where outline is none or (shape is none and width is none and depth is none),
     "--outline takes the place of --shape, --width and --depth"
@@ -44,10 +46,18 @@ fn refuse_same_file(first: cli.File?, second: cli.File?) {
 
 fn run(options: Options) {
   refuse_same_file(options.outline, options.out)
+  refuse_same_file(options.outline, options.key)
+  refuse_same_file(options.out, options.key)
 
   seed = options.seed else u64(Random.below(fresh_seeds))
   made = maker.make(read_outline(options), options.floors, options.grade, seed)
   io.save_or_print(options.out?.path(), add => add(puzzle.draw(made, seed)))
+  if options.key is some(file) {
+    // Two spellings of a new file's name can only be told to be the same once it exists.
+    refuse_same_file(options.out, options.key)
+    io.save_or_print(file.path(), add => add(key.draw(made, seed)))
+  }
+
   io.print_error(
     "{made.grade.name} maze, seed {seed}: the best route takes {made.floor_changes} floor changes"
   )

@@ -73,3 +73,23 @@ test "it won't save over the outline" with scenarios {
     expect read_file("outline") == drawing
   })
 }
+
+test "it saves the key to the maze that it prints" with scenarios {
+  made = maker.make(Outline.parse(drawing), 4, :medium, 5)
+  with_tool(() => {
+    expect run_command("--outline outline --seed 5 --key key.svg").stdout == puzzle.draw(made, 5)
+    expect read_file("key.svg") == key.draw(made, 5)
+  })
+}
+
+test "it won't save the key over the puzzle or the outline" with scenarios {
+  made = maker.make(Outline.parse(drawing), 4, :medium, 5)
+  with_tool(() => {
+    for name in ["./outline", "maze.svg", "./maze.svg"] {
+      expect run_command("--outline outline --seed 5 -o maze.svg --key {name}")
+        == refusal(2, "two options name the same file")
+    }
+
+    expect read_file("outline") == drawing and read_file("maze.svg") == puzzle.draw(made, 5)
+  })
+}

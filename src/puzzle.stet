@@ -11,7 +11,7 @@ pub const faint = "#667080"
 
 pub fn draw(maze: Maze, seed: u64) -> Text {
   building = maze.building
-  plans = draw_plans(building, label_shafts(building.shafts.all), (_, floor_plan) => floor_plan)
+  plans = draw_plans(building, label_shafts(building.shafts.all), _ => "")
   title = "A maze on {building.floors} floors"
   layout.svg_file(
     title,
@@ -41,17 +41,19 @@ fn times(count: Int) -> Text {
   }
 }
 
-// Lays out every floor. `decorate` is given each floor's number and plan, and may add to the plan.
-pub fn draw_plans(building: Building, labels: [Text], decorate: fn(Int, Html) -> Html) -> Block {
+// Lays out every floor. `background` gives what goes under that floor's walls and marks.
+pub fn draw_plans(building: Building, labels: [Text], background: fn(Int) -> Html) -> Block {
   var panels = List<Block>()
   for floor in 1..=building.floors {
+    layers: List<Html> = [
+      background(floor),
+      plan.marks(building, floor, labels),
+      plan.walls(building, floor),
+    ]
     drawing = Block {
       width: building.outline.width * square_size,
       height: (building.outline.depth + 1) * square_size,  // The entrance's arrow is outdoors.
-      content: decorate(
-        floor,
-        "<g class='plan'>{plan.marks(building, floor, labels)}{plan.walls(building, floor)}</g>",
-      ),
+      content: "<g class='plan'>{layers}</g>",
     }
 
     name = line("Floor {floor}", 20, is_bold: true)
@@ -62,9 +64,9 @@ pub fn draw_plans(building: Building, labels: [Text], decorate: fn(Int, Html) ->
   layout.rows(panels, columns_for(panels), 44, 24)
 }
 
-// Aims at a page that's square or a little taller, with rows that are about equally full.
+// Lets the plans be up to half again as wide as they're tall, in rows that are about equally full.
 fn columns_for(panels: [Block]) -> Int {
-  columns = max(1, (panels.size * layout.tallest(panels) / layout.widest(panels)).isqrt())
+  columns = max(1, (3 * panels.size * layout.tallest(panels) / (2 * layout.widest(panels))).isqrt())
   panels.size.ceil_div(panels.size.ceil_div(columns))
 }
 

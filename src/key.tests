@@ -1,5 +1,6 @@
 import ./maze { judge }
-import ./samples { one_detour, shaft, with_shaft }
+import ./reader { read_page }
+import ./samples { Order, one_detour, shaft, with_shaft }
 
 fn sample_key() -> Text {
   building = with_shaft(with_shaft(one_detour(), shaft(0, [2, 3])), shaft(5, [2, 3]))
@@ -7,7 +8,7 @@ fn sample_key() -> Text {
 }
 
 test "the key lists the legs in order, by the shafts' letters" {
-  listed = sample_key().split('>').map(rest => rest.cut('<').0).filter(text => text.contains(": "))
+  listed = read_page(sample_key()).words.filter(text => text.contains(": "))
   expect listed == [
     "Floor 1: entrance to elevator A",
     "Floor 3: elevator A to stair C",
@@ -18,4 +19,27 @@ test "the key lists the legs in order, by the shafts' letters" {
 
 test "the key tints each wing, but not an elevator that goes past" {
   expect sample_key().count("class='wing'") == 1 + 3 + 2
+}
+
+test "following the key's numbers walks the printed puzzle's one best route" (order: Order) {
+  made = order.maze()
+  printed = read_page(puzzle.draw(made, order.seed))
+  answer = read_page(draw(made, order.seed))
+  expect printed.lines.is_empty()
+  expect answer.walls == printed.walls
+  expect answer.marks.filter(mark => mark.class != "number") == printed.marks
+  expect Set.of(answer.marks.map(mark => mark.place)).size == answer.marks.size
+
+  badges = answer.marks_of(["number"])
+  expect badges.size == answer.lines.size == made.floor_changes + 1
+  var walked = List<Place>()
+  for number in 1..=badges.size {
+    [numbered] =
+      badges.filter(mark => mark.label == "{number}") else panic("each number is used once")
+    [leg] =
+      answer.lines.filter(drawn => drawn.has(numbered.place)) else panic("a number is on one line")
+    walked += leg
+  }
+
+  expect printed.model().explore().best_routes() == [walked]
 }

@@ -1,8 +1,5 @@
 import ./model { Model, comebacks }
-import ./outline { Shape }
-
-type Side = Int where 8 <= it <= 12
-type FewFloors = Int where 2 <= it <= 6
+import ./samples { Order }
 
 fn model_of(building: Building) -> Model {
   var links = building.passages.keys()
@@ -15,26 +12,19 @@ fn model_of(building: Building) -> Model {
   Model { links, entrance: building.entrance, goal: building.goal }
 }
 
-test "a maze is what it says it is, to a solver that tries every way" (
-  shape: Shape,
-  width: Side,
-  depth: Side,
-  floors: FewFloors,
-  grade: Grade,
-  seed: u64,
-) {
-  made = make(Outline.of_shape(shape, width, depth), floors, grade, seed)
+test "a maze is what it says it is, to a solver that tries every way" (order: Order) {
+  made = order.maze()
   found = model_of(made.building).explore()
   expect found.fewest_floor_changes() == made.floor_changes
   expect found.best_routes() == [made.route]
-  expect found.fewest_comebacks() == Int(grade) + 1
-  expect comebacks(made.route) == Int(grade) + 1
+  expect found.fewest_comebacks() == Int(order.grade) + 1
+  expect comebacks(made.route) == Int(order.grade) + 1
 
   shafts = made.building.shafts.all
   skipped = shafts.sum(shaft => shaft.top() - shaft.bottom() + 1 - shaft.stops.size)
-  expect found.reached.size + skipped == floors * made.building.outline.squares.size
+  expect found.reached.size + skipped == order.floors * order.outline().squares.size
   expect shafts.any(shaft => shaft.is_stair())
-  expect (skipped > 0) == (floors > 2)
+  expect (skipped > 0) == (order.floors > 2)
 }
 
 test "the seed decides the maze" {

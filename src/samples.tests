@@ -1,7 +1,9 @@
-// Small buildings for the tests, each one square deep.
+// Buildings for the tests. Those that are made by hand are one square deep.
 import ./building { Building }
 import ./grid { Place, Square }
-import ./outline { Outline }
+import ./maker
+import ./maze { Grade, Maze }
+import ./outline { Outline, Shape }
 import ./shafts { Shaft, Shafts }
 
 pub fn at(floor: Int, x: Int) -> Place { Square { x, y: 0 }.on(floor) }
@@ -36,3 +38,21 @@ pub fn with_shaft(building: Building, added: Shaft) -> Building {
   passages.retain(((from, to)) => not shafts.skip(from) and not shafts.skip(to))
   Building { ..building, shafts, passages }
 }
+
+pub type Side = Int where 8 <= it <= 12
+pub type FewFloors = Int where 2 <= it <= 6
+
+// What a user might ask for, at a size that has room for any grade and that a slow solver can
+// check.
+pub data Order {
+  shape: Shape,
+  width: Side,
+  depth: Side,
+  floors: FewFloors,
+  grade: Grade,
+  seed: u64,
+}
+
+pub fn Order.outline(self) -> Outline { Outline.of_shape(@shape, @width, @depth) }
+
+pub fn Order.maze(self) -> Maze { maker.make(@outline(), @floors, @grade, @seed) }

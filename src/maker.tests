@@ -12,19 +12,32 @@ fn model_of(building: Building) -> Model {
   Model { links, entrance: building.entrance, goal: building.goal }
 }
 
-test "a maze is what it says it is, to a solver that tries every way" (order: Order) {
-  made = order.maze()
+fn expect_as_stated(made: Maze) {
+  floors = made.building.floors
   found = model_of(made.building).explore()
   expect found.fewest_floor_changes() == made.floor_changes
   expect found.best_routes() == [made.route]
-  expect found.fewest_comebacks() == Int(order.grade) + 1
-  expect comebacks(made.route) == Int(order.grade) + 1
+  expect found.fewest_comebacks() == Int(made.grade) + 1
+  expect comebacks(made.route) == Int(made.grade) + 1
 
   shafts = made.building.shafts.all
   skipped = shafts.sum(shaft => shaft.top() - shaft.bottom() + 1 - shaft.stops.size)
-  expect found.reached.size + skipped == order.floors * order.outline().squares.size
+  expect found.reached.size + skipped == floors * made.building.outline.squares.size
   expect shafts.any(shaft => shaft.is_stair())
-  expect (skipped > 0) == (order.floors > 2)
+  expect (skipped > 0) == (floors > 2)
+}
+
+test "a maze is what it says it is, to a solver that tries every way" (order: Order) {
+  expect_as_stated(order.maze())
+}
+
+test "so is one in a cramped building, where some wings have no room for a shaft" {
+  cramped = Outline.of_shape(:rectangle, 4, 4)
+  expect_as_stated(make(cramped, each(2, 3, 8), each(Grade.easy, Grade.medium), u64(each(0..8))))
+}
+
+test "so is one in a tower that's taller than any elevator" {
+  expect_as_stated(make(Outline.of_shape(:rectangle, 8, 8), 14, each(Grade.all), 1))
 }
 
 test "the seed decides the maze" {

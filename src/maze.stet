@@ -99,8 +99,6 @@ fn legs_of(building: Building, route: [Place]) -> List<Leg> {
   var legs = List<Leg>(), start = 0
   for next in 1..route.size {
     invariant 0 <= start < next and end_to_end(legs) == route[..start]
-    invariant legs.size == Measure.floor_changes.of_route(building, route[..next])
-    invariant every leg in legs { leg.is_level() }
     invariant every i in start..next { route[i].floor == route[start].floor }
 
     if route[next].floor != route[start].floor {

@@ -13,3 +13,14 @@
 5. I can't get into an elevator on a floor that it skips.
 6. A wing is sealed, so I can only leave it by a stair or an elevator, but there's no wing that I can't get to.
 7. The key numbers the legs in the order that I walk them, and leaves none out.
+
+## Other rules
+- Every floor has the same outline, which has to be in one piece. A drawing's margins are dropped.
+- The entrance is in the south wall of floor 1. The goal may be on any floor, including that one.
+- A stair joins two floors that are next to each other. An elevator has two or three stops, and skips at least one floor, so a building of two floors has only stairs.
+- With three floors or more, the best route takes both a stair and an elevator.
+- A landing has one door, so no corridor goes through a stair or an elevator.
+- The puzzle doesn't show where one wing ends and the next begins. Only the key does.
+- Shafts are lettered by position, elevators first, without I and O. The letters say nothing about the route.
+- Of the first three buildings that earn the grade, the one with the most floor changes is used. If none of 1,000 earns it, the program says so and saves nothing. It never lowers the grade.
+- `--out`, `--key` and `--outline` can't name the same file. The puzzle is written first, and stays if the key can't be saved.

@@ -19,6 +19,10 @@ pub data Building {
     })
   }
 
+pub spec fn Building.has_form(self, outline: Outline, floors: Int) -> Bool {
+  identical(@outline, outline) and @floors == floors
+}
+
 pub spec fn Building.is_step(self, from: Place, to: Place) -> Bool {
   from.floor == to.floor
     and (from.square.x - to.square.x).abs() + (from.square.y - to.square.y).abs() == 1

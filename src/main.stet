@@ -45,6 +45,16 @@ fn refuse_same_file(first: cli.File?, second: cli.File?) {
 }
 
 fn run(options: Options) {
+  // The puzzle is of the maze that the options ask for, and the key is of that same maze.
+  claim before puzzle.draw(drawn, _) {
+    drawn.grade == options.grade
+      and any read_outline(_) returned outline { drawn.building.has_form(outline, options.floors) }
+  }
+
+  claim before key.draw(keyed, _) {
+    any puzzle.draw(drawn, _) returned _ { identical(drawn, keyed) }
+  }
+
   refuse_same_file(options.outline, options.out)
   refuse_same_file(options.outline, options.key)
   refuse_same_file(options.out, options.key)

@@ -20,10 +20,17 @@ const wings_per_loop = 7
 pub type NoMazeFound {}
 
 pub fn make(outline: Outline, floors: Floors, grade: Grade, seed: u64) -> Maze {
-  claim if succeeds { result.grade == grade }
+  // The maze is the one that was asked for.
+  claim if succeeds {
+    result.building.has_form(outline, floors) and result.grade == grade
+  }
 
   var finalists = List<Maze>()
   for number in 0..max_drafts {
+    invariant every finalist in finalists {
+      finalist.building.has_form(outline, floors) and finalist.grade == grade
+    }
+
     var rng = random.stream(seed, number)
     building = propose(outline, floors, grade, edit rng) else continue
     accepted = judge(building, grade) catch Rejection(_) { continue }
@@ -35,6 +42,8 @@ pub fn make(outline: Outline, floors: Floors, grade: Grade, seed: u64) -> Maze {
 }
 
 fn propose(outline: Outline, floors: Floors, grade: Grade, edit rng: Rng) -> Building? {
+  claim if result is some(building) { building.has_form(outline, floors) }
+
   var draft = Draft(outline, floors, try wings_per_floor(outline.squares.size, grade), edit rng)
   tree = Tree.grow(edit draft, edit rng)
   goal_wing = try tree.choose_goal(draft, grade.detours)

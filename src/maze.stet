@@ -52,7 +52,9 @@ proof fn a_detour_leaves(building: Building, route: [Place]) {
 pub type Rejection = unsolvable | shortcut | out_of_reach(Place)
 
 pub fn judge(take building: Building, grade: Grade) -> Maze {
-  claim if succeeds { result.grade == grade }
+  claim if succeeds {
+    identical(result.building, old building) and result.grade == grade
+  }
 
   best = survey(building, :floor_changes)
   floor_changes = best.fewest.get(building.goal) else fail Rejection.unsolvable

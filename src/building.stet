@@ -2,9 +2,10 @@
 // visits.
 import ./grid { Place }
 import ./outline { Outline }
-import ./shafts { Shafts }
+import ./shafts { Shafts, no_square_is_shared }
 
-// No passage leads outdoors, or into an elevator on a floor that it skips.
+// Every passage and shaft is indoors, and no passage leads into an elevator on a floor that it
+// skips. The entrance is in the south wall of floor 1, and neither it nor the goal is in a shaft.
 pub data Building {
   outline: Outline,
   floors: Int,
@@ -14,10 +15,24 @@ pub data Building {
   goal: Place,
 }
   where every passage in passages {
-    [passage.0, passage.1].all(end => {
-      1 <= end.floor <= floors and outline.squares.has(end.square) and not shafts.skip(end)
-    })
-  }
+    [passage.0, passage.1].all(end => is_indoors(end, outline, floors) and not shafts.skip(end))
+  },
+    every shaft in shafts.all { is_indoors(shaft.square.on(shaft.top()), outline, floors) },
+    [entrance, goal].all(end => is_indoors(end, outline, floors) and shafts.find(end) is none),
+    entrance.floor == 1 and entrance.square.y == outline.depth - 1
+
+fn is_indoors(place: Place, outline: Outline, floors: Int) -> Bool {
+  1 <= place.floor <= floors and outline.squares.has(place.square)
+}
+
+// Whether a person could stand here: it's on one of the plans, and no elevator goes past it.
+pub spec fn Building.is_walkable(self, place: Place) -> Bool {
+  1 <= place.floor <= @floors
+    and @outline.squares.has(place.square)
+    and every shaft in @shafts.all {
+      if shaft.passes(place) { shaft.stops_at(place) }
+    }
+}
 
 pub spec fn Building.has_form(self, outline: Outline, floors: Int) -> Bool {
   identical(@outline, outline) and @floors == floors
@@ -47,6 +62,23 @@ pub spec fn Building.is_route(self, route: [Place]) -> Bool {
 
 pub spec fn Building.is_solution(self, route: [Place]) -> Bool {
   @is_route(route) and route[route.size - 1] == @goal
+}
+
+// Nobody can get outdoors, above the roof, or into an elevator on a floor that it skips.
+pub proof fn no_route_strays(building: Building, route: [Place]) {
+  require building.is_route(route)
+  claim every place in route { building.is_walkable(place) }
+
+  prove every i in 1..route.size { building.is_walkable(route[i]) } by {
+    no_move_strays(building, route[i - 1], route[i])
+  }
+}
+
+proof fn no_move_strays(building: Building, from: Place, to: Place) {
+  require building.is_move(from, to)
+  claim building.is_walkable(to)
+
+  no_square_is_shared(building.shafts, to)
 }
 
 pub fn Building.is_open(self, from: Place, to: Place) -> Bool {

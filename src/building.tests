@@ -13,8 +13,10 @@ test "a route can't go through a wall" {
 }
 
 test "a route can't leave an elevator on a floor that it skips" {
-  building = Building { ..one_detour(), goal: at(2, 1) }
-  expect not building.is_solved_by([at(1, 0), at(1, 1), at(2, 1)])
+  var route = one_detour_route()
+  route.insert(2, at(2, 1))
+  expect not one_detour().is_solved_by(route)
+  expect not one_detour().moves(at(1, 1)).has(at(2, 1))
 }
 
 test "a passage can be walked both ways" {

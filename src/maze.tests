@@ -23,14 +23,16 @@ test "an elevator straight to the goal's wing is a shortcut" {
 test "a way around the detour is a shortcut even if it takes more floor changes" {
   // The best route still takes elevator A and three floor changes. The new one takes four.
   var building = Building { ..one_detour(), floors: 6 }
-  for added in [shaft(0, [1, 6]), shaft(1, [5, 6]), shaft(2, [4, 5])] {
+  for added in [shaft(6, [1, 6]), shaft(1, [5, 6]), shaft(2, [4, 5])] {
     building = with_shaft(building, added)
   }
 
   var passages = building.passages
-  passages.extend([(at(6, 0), at(6, 1)), (at(5, 1), at(5, 2))])
-  for x in 2..6 { passages.add((at(4, x), at(4, x + 1))) }
-  building = with_shaft(Building { ..building, passages }, shaft(6, [3, 4]))
+  for (floor, west, east) in [(6, 1, 6), (5, 1, 2), (4, 2, 5)] {
+    for x in west..east { passages.add((at(floor, x), at(floor, x + 1))) }
+  }
+
+  building = with_shaft(Building { ..building, passages }, shaft(5, [3, 4]))
 
   expect survey(building, :floor_changes).route_to(building.goal) == one_detour_route()
   expect judge(building, :easy) fails :shortcut

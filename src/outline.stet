@@ -10,6 +10,7 @@ pub type Outline {
   pub readonly depth: Length,
   pub readonly squares: Set<Square>,
 }
+  claim every square in @squares { 0 <= square.x < @width and 0 <= square.y < @depth }
 
 pub type OutlineError = empty | in_pieces | unknown_symbol(line: Int)
 
@@ -72,7 +73,11 @@ pub fn Outline.parse(drawing: Str) -> Outline {
 fn Outline.of_squares(squares: [Square]) -> Outline {
   first = squares.first() else fail OutlineError.empty
   var low = first, high = first
-  for square in squares {
+  for done, square in squares {
+    invariant every seen in squares[..done] {
+      low.x <= seen.x <= high.x and low.y <= seen.y <= high.y
+    }
+
     low = Square { x: min(low.x, square.x), y: min(low.y, square.y) }
     high = Square { x: max(high.x, square.x), y: max(high.y, square.y) }
   }

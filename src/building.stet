@@ -2,7 +2,7 @@
 // visits.
 import ./grid { Place }
 import ./outline { Outline }
-import ./shafts { Shafts, no_square_is_shared }
+import ./shafts { Shafts, a_shaft_passes_its_stops, no_square_is_shared }
 
 // Every passage and shaft is indoors, and no passage leads into an elevator on a floor that it
 // skips. The entrance is in the south wall of floor 1, and neither it nor the goal is in a shaft.
@@ -60,9 +60,18 @@ pub spec fn Building.is_route(self, route: [Place]) -> Bool {
     and every i in 1..route.size { @is_move(route[i - 1], route[i]) }
 }
 
-pub spec fn Building.is_solution(self, route: [Place]) -> Bool {
-  @is_route(route) and route[route.size - 1] == @goal
+pub spec fn Building.leads_to(self, route: [Place], place: Place) -> Bool {
+  @is_route(route) and route[route.size - 1] == place
 }
+
+// Unlike a list in code, this has no limit on its size, so a proof can always add a move to it.
+pub spec data Walk { places: List<Place> }
+
+pub spec fn Building.can_reach(self, place: Place) -> Bool {
+  any walk: Walk { @leads_to(walk.places, place) }
+}
+
+pub spec fn Building.is_solution(self, route: [Place]) -> Bool { @leads_to(route, @goal) }
 
 // Nobody can get outdoors, above the roof, or into an elevator on a floor that it skips.
 pub proof fn no_route_strays(building: Building, route: [Place]) {
@@ -91,12 +100,11 @@ pub fn Building.is_open(self, from: Place, to: Place) -> Bool {
 
 // The places that are one step or one ride away.
 pub fn Building.moves(self, from: Place) -> List<Place> {
-  claim every to: Place {
-    if @is_move(from, to) { result.has(to) }
-  }
+  claim every to: Place { result.has(to) == @is_move(from, to) }
 
   var moves = from.neighbors().filter(to => @is_open(from, to))
   if @shafts.find(from) is some(index) and not @shafts.skip(from) {
+    proof a_shaft_passes_its_stops(@shafts.all[index])
     moves += @shafts.all[index].landings().filter(to => to != from)
   }
 

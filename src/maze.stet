@@ -29,6 +29,10 @@ pub type Maze {
   claim every other: [Place] {
     if @building.is_solution(other) { Measure.detours.of_route(@building, other) >= @grade.detours }
   }
+  // There's no wing, and no square, that can't be reached.
+  claim every place: Place {
+    if @building.is_walkable(place) { @building.can_reach(place) }
+  }
 
 // Whatever the grade, and however detours are counted, nobody wins by getting to the goal's floor
 // and staying on it.
@@ -60,14 +64,7 @@ pub fn judge(take building: Building, grade: Grade) -> Maze {
   floor_changes = best.fewest.get(building.goal) else fail Rejection.unsolvable
   if survey(building, :detours).fewest[building.goal] < grade.detours { fail Rejection.shortcut }
 
-  for floor in 1..=building.floors {
-    for square in building.outline.squares {
-      place = square.on(floor)
-      if not best.fewest.has(place) and not building.shafts.skip(place) {
-        fail Rejection.out_of_reach(place)
-      }
-    }
-  }
+  if first_left_out(building, best.fewest) is some(place) { fail Rejection.out_of_reach(place) }
 
   route = best.route_to(building.goal)
   if not building.is_solved_by(route) or legs_of(building, route).size != floor_changes + 1 {
@@ -75,6 +72,29 @@ pub fn judge(take building: Building, grade: Grade) -> Maze {
   }
 
   Maze { building, grade, route, floor_changes }
+}
+
+// Returns a place where a person could stand, but that a survey didn't get to.
+fn first_left_out(building: Building, fewest: Map<Place, Int>) -> Place? {
+  claim if result is some(place) { building.is_walkable(place) and not fewest.has(place) }
+  claim if result is none {
+    every place: Place {
+      if building.is_walkable(place) { fewest.has(place) }
+    }
+  }
+
+  for floor in 1..building.floors + 1 {
+    invariant every place: Place {
+      if building.is_walkable(place) and place.floor < floor { fewest.has(place) }
+    }
+
+    for square in building.outline.squares {
+      place = square.on(floor)
+      if not fewest.has(place) and not building.shafts.skip(place) { return place }
+    }
+  }
+
+  none
 }
 
 // The part of a route between one floor change and the next.

@@ -1,5 +1,5 @@
 // Finds the fewest floor changes, or the fewest detours, with which each place can be reached.
-import ./building { Building }
+import ./building { Building, Walk }
 import ./grid { Place }
 
 // A detour is counted as it leaves the goal's floor, since a solution then has to come back.
@@ -22,6 +22,13 @@ pub spec fn Measure.of_route(self, building: Building, route: [Place]) -> Int {
   @of_route(building, route[..last]) + @of_move(building, route[last - 1], route[last])
 }
 
+// Whether some route gets to this place with just this count.
+pub spec fn Measure.is_achieved(self, building: Building, place: Place, count: Int) -> Bool {
+  any walk: Walk {
+    building.leads_to(walk.places, place) and @of_route(building, walk.places) == count
+  }
+}
+
 // Both maps leave out the places that can't be reached, and `came_from` the entrance too.
 pub data Survey { fewest: Map<Place, Int>, came_from: Map<Place, Place> }
 
@@ -33,10 +40,15 @@ pub fn survey(building: Building, measure: Measure) -> Survey {
     }
   }
 
+  // And some route does just as well, so it lists only the places that can be reached.
+  claim every place, count in result.fewest { measure.is_achieved(building, place, count) }
+
   var fewest = Map<Place, Int>(), came_from = Map<Place, Place>(), waiting = Deque<Place>()
   fewest[building.entrance] = 0
   waiting.push_back(building.entrance)
+  proof the_entrance_is_free(building, measure)
   while waiting.pop_front() is some(from) {
+    invariant every place, count in fewest { measure.is_achieved(building, place, count) }
     invariant is_within(fewest, building.entrance, 0)
     invariant every place, count in fewest {
       waiting.items().has(place) or is_spread(building, measure, fewest, place, count)
@@ -45,6 +57,7 @@ pub fn survey(building: Building, measure: Measure) -> Survey {
     so_far = fewest[from]
     moves = building.moves(from)
     for done, to in moves {
+      invariant every place, count in fewest { measure.is_achieved(building, place, count) }
       invariant is_within(fewest, building.entrance, 0) and fewest.get(from) == so_far
       invariant every place, count in fewest {
         place == from
@@ -60,6 +73,7 @@ pub fn survey(building: Building, measure: Measure) -> Survey {
         to.floor != from.floor and (measure is :floor_changes or from.floor == building.goal.floor)
       count = if is_counted { so_far + 1 } else { so_far }
       if fewest.get(to) is some(known) and known <= count { continue }
+      proof a_move_extends_a_route(building, measure, from, so_far, to)
       fewest[to] = count
       came_from[to] = from
 
@@ -119,4 +133,42 @@ proof fn no_route_does_better(
   if route.size > 1 {
     no_route_does_better(building, measure, fewest, route[..route.size - 1])
   }
+}
+
+proof fn the_entrance_is_free(building: Building, measure: Measure) {
+  claim measure.is_achieved(building, building.entrance, 0)
+
+  a_walk_achieves_its_count(
+    building,
+    measure,
+    Walk { places: [building.entrance] },
+    building.entrance,
+  )
+}
+
+proof fn a_move_extends_a_route(
+  building: Building,
+  measure: Measure,
+  from: Place,
+  count: Int,
+  to: Place,
+) {
+  require measure.is_achieved(building, from, count), building.is_move(from, to)
+  claim measure.is_achieved(building, to, count + measure.of_move(building, from, to))
+
+  prove every walk: Walk {
+    if building.leads_to(walk.places, from) and measure.of_route(building, walk.places) == count {
+      measure.is_achieved(building, to, count + measure.of_move(building, from, to))
+    }
+  } by {
+    spec longer = walk.places + [to]
+    prove longer[..walk.places.size] == walk.places
+    prove building.leads_to(longer, to)
+    a_walk_achieves_its_count(building, measure, Walk { places: longer }, to)
+  }
+}
+
+proof fn a_walk_achieves_its_count(building: Building, measure: Measure, walk: Walk, end: Place) {
+  require building.leads_to(walk.places, end)
+  claim measure.is_achieved(building, end, measure.of_route(building, walk.places))
 }

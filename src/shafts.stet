@@ -27,6 +27,10 @@ pub spec fn Shaft.stops_at(self, place: Place) -> Bool {
   @passes(place) and @stops.has(place.floor)
 }
 
+pub proof fn a_shaft_passes_its_stops(shaft: Shaft) {
+  claim every floor in shaft.stops { shaft.bottom() <= floor <= shaft.top() }
+}
+
 // All of a building's shafts. `owners` says which of them takes up each place.
 pub type Shafts { pub readonly all: List<Shaft>, owners: Map<Place, Int> }
   claim every index, shaft in @all {

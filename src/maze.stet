@@ -60,6 +60,18 @@ pub fn judge(take building: Building, grade: Grade) -> Maze {
     identical(result.building, old building) and result.grade == grade
   }
 
+  // A building is only rejected for a fault that it really has.
+  claim if fails Rejection.unsolvable { not (old building).can_reach((old building).goal) }
+  claim if fails Rejection.shortcut {
+    any count in 0..grade.detours {
+      Measure.detours.is_achieved(old building, (old building).goal, count)
+    }
+  }
+
+  claim if fails Rejection.out_of_reach(place) {
+    (old building).is_walkable(place) and not (old building).can_reach(place)
+  }
+
   best = survey(building, :floor_changes)
   floor_changes = best.fewest.get(building.goal) else fail Rejection.unsolvable
   if survey(building, :detours).fewest[building.goal] < grade.detours { fail Rejection.shortcut }

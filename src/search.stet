@@ -40,8 +40,9 @@ pub fn survey(building: Building, measure: Measure) -> Survey {
     }
   }
 
-  // And some route does just as well, so it lists only the places that can be reached.
+  // And some route does just as well.
   claim every place, count in result.fewest { measure.is_achieved(building, place, count) }
+  claim every place: Place { result.fewest.has(place) == building.can_reach(place) }
 
   var fewest = Map<Place, Int>(), came_from = Map<Place, Place>(), waiting = Deque<Place>()
   fewest[building.entrance] = 0
@@ -88,6 +89,12 @@ pub fn survey(building: Building, measure: Measure) -> Survey {
     }
   } by {
     no_route_does_better(building, measure, fewest, route)
+  }
+
+  prove every walk: Walk {
+    if building.is_route(walk.places) { fewest.has(walk.places[walk.places.size - 1]) }
+  } by {
+    no_route_does_better(building, measure, fewest, walk.places)
   }
 
   Survey { fewest, came_from }

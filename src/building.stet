@@ -54,6 +54,12 @@ pub spec fn Building.is_move(self, from: Place, to: Place) -> Bool {
   @is_step(from, to) or @is_ride(from, to)
 }
 
+pub spec fn Building.has_one_door(self, place: Place) -> Bool {
+  any doorstep: Place {
+    every to: Place { @is_step(place, to) == (to == doorstep) }
+  }
+}
+
 pub spec fn Building.is_route(self, route: [Place]) -> Bool {
   route.size > 0
     and route[0] == @entrance
@@ -96,6 +102,12 @@ pub fn Building.is_open(self, from: Place, to: Place) -> Bool {
   from.floor == to.floor
     and from.square.distance(to.square) == 1
     and (@passages.has((from, to)) or @passages.has((to, from)))
+}
+
+pub fn Building.is_dead_end(self, place: Place) -> Bool {
+  claim result == @has_one_door(place)
+
+  place.neighbors().count(next => @is_open(place, next)) == 1
 }
 
 // The places that are one step or one ride away.

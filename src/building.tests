@@ -22,3 +22,8 @@ test "a route can't leave an elevator on a floor that it skips" {
 test "a passage can be walked both ways" {
   expect one_detour().is_open(at(2, 2), at(2, 3)) and one_detour().is_open(at(2, 3), at(2, 2))
 }
+
+test "a dead end has one door, and not none or two" {
+  ends = [at(2, 0), at(2, 2), at(2, 5), at(2, 6)].map(place => one_detour().is_dead_end(place))
+  expect ends == [false, true, false, true]
+}

@@ -1,24 +1,21 @@
 import ./maze { judge }
 import ./reader { read_page }
-import ./samples { Order, one_detour, shaft, with_shaft }
+import ./samples { Order, sound }
 
-fn sample_key() -> Text {
-  building = with_shaft(with_shaft(one_detour(), shaft(0, [2, 3])), shaft(5, [2, 3]))
-  draw(judge(building, :easy), 1)
-}
+fn sample_key() -> Text { draw(judge(sound(), :easy), 1) }
 
 test "the key lists the legs in order, by the shafts' letters" {
   listed = read_page(sample_key()).words.filter(text => text.contains(": "))
   expect listed == [
     "Floor 1: entrance to elevator A",
-    "Floor 3: elevator A to stair C",
-    "Floor 2: stair C to stair D",
-    "Floor 3: stair D to goal",
+    "Floor 3: elevator A to stair E",
+    "Floor 2: stair E to stair C",
+    "Floor 1: stair C to goal",
   ]
 }
 
 test "the key tints each wing, but not an elevator that goes past" {
-  expect sample_key().count("class='wing'") == 1 + 3 + 2
+  expect sample_key().count("class='wing'") == 2 + 2 + 2
 }
 
 test "following the key's numbers walks the printed puzzle's one best route" (order: Order) {

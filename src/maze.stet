@@ -2,6 +2,7 @@
 import ./building { Building }
 import ./grid { Place }
 import ./search { Measure, survey }
+import ./shafts { a_shaft_passes_its_stops }
 
 // `detours` is how often every solution has to leave the goal's floor and come back.
 pub table Grade | detours: Int {
@@ -33,6 +34,10 @@ pub type Maze {
   claim every place: Place {
     if @building.is_walkable(place) { @building.can_reach(place) }
   }
+  // No corridor goes through a stair or an elevator.
+  claim every place: Place {
+    if @building.shafts.stop_at(place) { @building.has_one_door(place) }
+  }
 
 // Whatever the grade, and however detours are counted, nobody wins by getting to the goal's floor
 // and staying on it.
@@ -53,7 +58,7 @@ proof fn a_detour_leaves(building: Building, route: [Place]) {
   if route.size > 1 { a_detour_leaves(building, route[..route.size - 1]) }
 }
 
-pub type Rejection = unsolvable | shortcut | out_of_reach(Place)
+pub type Rejection = unsolvable | shortcut | out_of_reach(Place) | not_one_door(Place)
 
 pub fn judge(take building: Building, grade: Grade) -> Maze {
   claim if succeeds {
@@ -72,11 +77,16 @@ pub fn judge(take building: Building, grade: Grade) -> Maze {
     (old building).is_walkable(place) and not (old building).can_reach(place)
   }
 
+  claim if fails Rejection.not_one_door(place) {
+    (old building).shafts.stop_at(place) and not (old building).has_one_door(place)
+  }
+
   best = survey(building, :floor_changes)
   floor_changes = best.fewest.get(building.goal) else fail Rejection.unsolvable
   if survey(building, :detours).fewest[building.goal] < grade.detours { fail Rejection.shortcut }
 
   if first_left_out(building, best.fewest) is some(place) { fail Rejection.out_of_reach(place) }
+  if first_faulty_landing(building) is some(place) { fail Rejection.not_one_door(place) }
 
   route = best.route_to(building.goal)
   if not building.is_solved_by(route) or legs_of(building, route).size != floor_changes + 1 {
@@ -103,6 +113,29 @@ fn first_left_out(building: Building, fewest: Map<Place, Int>) -> Place? {
     for square in building.outline.squares {
       place = square.on(floor)
       if not fewest.has(place) and not building.shafts.skip(place) { return place }
+    }
+  }
+
+  none
+}
+
+// Returns a landing that has no door, or more than one.
+fn first_faulty_landing(building: Building) -> Place? {
+  claim if result is some(place) {
+    building.shafts.stop_at(place) and not building.has_one_door(place)
+  }
+
+  claim if result is none {
+    every place: Place {
+      if building.shafts.stop_at(place) { building.has_one_door(place) }
+    }
+  }
+
+  for shaft in building.shafts.all {
+    proof a_shaft_passes_its_stops(shaft)
+    for floor in shaft.stops {
+      landing = shaft.square.on(floor)
+      if not building.is_dead_end(landing) { return landing }
     }
   }
 

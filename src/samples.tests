@@ -17,18 +17,47 @@ pub fn shaft(x: Int, stops: List<Int>) -> Shaft { Shaft { square: Square { x, y:
 //   floor 2  . # B-C .-.-.
 //   floor 1  e-A-.-.-.-.-.
 pub fn one_detour() -> Building {
-  var shafts = Shafts(), passages = Set<(Place, Place)>()
-  for each in [shaft(1, [1, 3]), shaft(2, [2, 3]), shaft(3, [2, 3])] { shafts.add(each) }
-  for (floor, west, east) in [(1, 0, 6), (2, 2, 3), (2, 4, 6), (3, 0, 2), (3, 3, 6)] {
-    for x in west..east { passages.add((at(floor, x), at(floor, x + 1))) }
-  }
-
-  outline = Outline.parse("#######")
-  Building { outline, floors: 3, shafts, passages, entrance: at(1, 0), goal: at(3, 4) }
+  three_floors(
+    [shaft(1, [1, 3]), shaft(2, [2, 3]), shaft(3, [2, 3])],
+    [(1, 0, 6), (2, 2, 3), (2, 4, 6), (3, 0, 2), (3, 3, 6)],
+    entrance: at(1, 0),
+    goal: at(3, 4),
+  )
 }
 
 pub fn one_detour_route() -> List<Place> {
   [at(1, 0), at(1, 1), at(3, 1), at(3, 2), at(2, 2), at(2, 3), at(3, 3), at(3, 4)]
+}
+
+// This one keeps every rule. The way is by elevator A, and then stairs E and C.
+//
+//   x        0 1 2 3 4 5 6
+//   floor 3  .-.-D A-.-.-E
+//   floor 2  B-.-D # C-.-E
+//   floor 1  B-e-.-A C-.-g
+pub fn sound() -> Building {
+  three_floors(
+    [shaft(6, [2, 3]), shaft(4, [1, 2]), shaft(3, [1, 3]), shaft(2, [2, 3]), shaft(0, [1, 2])],
+    [(1, 0, 3), (1, 4, 6), (2, 0, 2), (2, 4, 6), (3, 0, 2), (3, 3, 6)],
+    entrance: at(1, 1),
+    goal: at(1, 6),
+  )
+}
+
+// A corridor is given by its floor, and the x of its west and east ends.
+fn three_floors(
+  all: [Shaft],
+  corridors: [(Int, Int, Int)],
+  entrance: Place,
+  goal: Place,
+) -> Building {
+  var shafts = Shafts(), passages = Set<(Place, Place)>()
+  for each in all { shafts.add(each) }
+  for (floor, west, east) in corridors {
+    for x in west..east { passages.add((at(floor, x), at(floor, x + 1))) }
+  }
+
+  Building { outline: Outline.parse("#######"), floors: 3, shafts, passages, entrance, goal }
 }
 
 // Adds a shaft, and walls it in on the floors that it skips.

@@ -91,6 +91,10 @@ pub fn Shafts.skip(self, place: Place) -> Bool {
   @owners.get(place) is some(index) and not @all[index].stops.has(place.floor)
 }
 
+pub spec fn Shafts.stop_at(self, place: Place) -> Bool {
+  any shaft in @all { shaft.stops_at(place) }
+}
+
 // Whether one shaft stops at both places.
 pub fn Shafts.join(self, from: Place, to: Place) -> Bool {
   claim result == any shaft in @all { shaft.stops_at(from) and shaft.stops_at(to) }

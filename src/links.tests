@@ -1,3 +1,4 @@
+import graph
 import ./outline { Outline }
 import ./search { survey }
 
@@ -36,4 +37,21 @@ test "no goal has as many detours as its floor has wings" {
   var draft = Draft(Outline.of_shape(:rectangle, 10, 10), 4, 3, edit rng)
   tree = Tree.grow(edit draft, edit rng)
   expect tree.choose_goal(draft, 3) is none
+}
+
+test "no passage joins two wings that have doors" (floors: Floors, seed: u64) {
+  var rng = random.new(seed)
+  var draft = Draft(Outline.of_shape(:rectangle, 7, 7), floors, 4, edit rng)
+  _ = Tree.grow(edit draft, edit rng)
+  building = draft.finish(draft.wing_at[draft.entrance], edit rng) else return
+
+  for id, wing in draft.wings {
+    door = wing.doorsteps.first() else continue
+    on_foot = graph.reachable(
+      [door.on(wing.floor)],
+      from => from.neighbors().filter(to => building.is_open(from, to)),
+    )
+    entered = on_foot.map(place => draft.wing_at[place])
+    expect entered.all(other => other == id or draft.wings[other].doorsteps.is_empty())
+  }
 }

@@ -93,3 +93,24 @@ test "it won't save the key over the puzzle or the outline" with scenarios {
     expect read_file("outline") == drawing and read_file("maze.svg") == puzzle.draw(made, 5)
   })
 }
+
+test "the puzzle stays if the key can't be saved, and no key is saved without its puzzle"
+    with scenarios {
+  made = maker.make(Outline.parse(drawing), 4, :medium, 5)
+  with_tool(() => {
+    expect run_command("--outline outline --seed 5 -o maze.svg --key missing/key.svg")
+      == refusal(3, "\"missing/key.svg\": no such file or folder")
+    expect read_file("maze.svg") == puzzle.draw(made, 5)
+
+    expect run_command("--outline outline --seed 5 -o missing/maze.svg --key key.svg")
+      == refusal(3, "\"missing/maze.svg\": no such file or folder")
+    expect read_file("key.svg") is none
+  })
+}
+
+test "by default it makes a medium maze on four floors of 12 by 12" with scenarios {
+  made = maker.make(Outline.of_shape(:rectangle, 12, 12), 4, :medium, 5)
+  with_tool(() => {
+    expect run_command("--seed 5").stdout == puzzle.draw(made, 5)
+  })
+}

@@ -25,6 +25,13 @@ fn expect_as_stated(made: Maze) {
   expect found.reached.size + skipped == floors * made.building.outline.squares.size
   expect shafts.any(shaft => shaft.is_stair())
   expect (skipped > 0) == (floors > 2)
+  expect shafts.all(shaft => shaft.stops.size <= 3)
+
+  // The best route takes a stair, and an elevator too if the building has any.
+  taken =
+    made.route.filter_map(place => shafts.first_where(shaft => shaft.landings().has(place))?.stops)
+  expect taken.any(stops => stops.size == 2 and stops[1] == stops[0] + 1)
+  expect taken.any(stops => stops[stops.size - 1] > stops[0] + 1) == (floors > 2)
 }
 
 test "a maze is what it says it is, to a solver that tries every way" (order: Order) {
@@ -60,6 +67,26 @@ test "some drafts have a shortcut, and just those are rejected for one" {
   }
 
   expect shortcuts > 0
+}
+
+test "the longest of the first three buildings that earn the grade is used" {
+  footprint = Outline.of_shape(:rectangle, 8, 8)
+  var winners = Set<Int>()
+  for seed in 0..12 {
+    var earned = List<Maze>(), number = 0
+    while earned.size < 3 {
+      var rng = random.stream(u64(seed), number)
+      number += 1
+      building = propose(footprint, 4, :medium, edit rng) else continue
+      earned.push(judge(building, :medium) catch Rejection(_) { continue })
+    }
+
+    made = make(footprint, 4, :medium, u64(seed))
+    expect earned.all(other => other.floor_changes <= made.floor_changes)
+    winners.add(earned.find(made) else panic("it's one of the three"))
+  }
+
+  expect winners.size == 3
 }
 
 test "a building with no room for a maze gets none" {

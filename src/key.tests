@@ -5,7 +5,8 @@ import ./samples { Order, sound }
 fn sample_key() -> Text { draw(judge(sound(), :easy), 1) }
 
 test "the key lists the legs in order, by the shafts' letters" {
-  listed = read_page(sample_key()).words.filter(text => text.contains(": "))
+  listed =
+    read_page(sample_key()).words.map(figure => figure.text()).filter(text => text.contains(": "))
   expect listed == [
     "Floor 1: entrance to elevator A",
     "Floor 3: elevator A to stair E",
@@ -15,7 +16,7 @@ test "the key lists the legs in order, by the shafts' letters" {
 }
 
 test "the key tints each wing, but not an elevator that goes past" {
-  expect sample_key().count("class='wing'") == 2 + 2 + 2
+  expect read_page(sample_key()).wings.size == 2 + 2 + 2
 }
 
 test "following the key's numbers walks the printed puzzle's one best route" (order: Order) {
@@ -24,10 +25,10 @@ test "following the key's numbers walks the printed puzzle's one best route" (or
   answer = read_page(draw(made, order.seed))
   expect printed.lines.is_empty()
   expect answer.walls == printed.walls
-  expect answer.marks.filter(mark => mark.class != "number") == printed.marks
-  expect Set.of(answer.marks.map(mark => mark.place)).size == answer.marks.size
+  expect answer.marks().filter(mark => mark.symbol != :number) == printed.marks()
+  expect Set.of(answer.marks().map(mark => mark.place)).size == answer.marks().size
 
-  badges = answer.marks_of(["number"])
+  badges = answer.marks_of([:number])
   expect badges.size == answer.lines.size == made.floor_changes + 1
   var walked = List<Place>()
   for number in 1..=badges.size {

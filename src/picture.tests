@@ -6,7 +6,7 @@ pub data Point { x: Int, y: Int }
 
 pub data Area { left: Int, top: Int, right: Int, bottom: Int }
 
-fn Area.around(points: [Point]) -> Area {
+pub fn Area.around(points: [Point]) -> Area {
   xs = points.map(point => point.x).sorted()
   ys = points.map(point => point.y).sorted()
   Area { left: xs[0], top: ys[0], right: xs[xs.size - 1], bottom: ys[ys.size - 1] }
@@ -45,6 +45,10 @@ pub data Figure {
   stroke: Color?,
   stroke_width: Int,
   is_bold: Bool,
+}
+
+pub fn Figure.text(self) -> Text {
+  if @form is :words(text) { text } else { "" }
 }
 
 // The figures are in the order that they're painted, starting with the paper.

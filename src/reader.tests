@@ -1,80 +1,217 @@
-// Reads a finished SVG as a person would, knowing nothing of the building that it was drawn from.
-import html
+// Reads a finished page as a person would, by its shapes and where they are. It knows nothing of
+// the building that it was drawn from.
 import ./grid { Place, Square }
 import ./model { Model }
+import ./picture { Area, Color, Figure, Picture, Point, paint }
 
 const pitch = 30
 
-pub data Seen { class: Text, place: Place, label: Text = "" }
+pub type Symbol = entrance | goal | up | down | stop | skip | number
+
+// A symbol, and the lettering that's painted on it.
+pub data Icon { symbol: Symbol, figure: Figure, lettering: Figure? = none }
+
+pub fn Icon.label(self) -> Text { @lettering?.text() else "" }
+
+// A symbol that's on a plan.
+pub data Seen { symbol: Symbol, place: Place, label: Text }
+
+pub data Wing { tint: Color, places: Set<Place> }
 
 pub data Page {
-  floors: Int = 0,
+  plans: List<Area>,                   // Each floor's outer wall, starting with floor 1.
   walls: Set<(Place, Place)> = Set(),  // The squares on its two sides, north or west first.
-  marks: List<Seen> = [],
+  icons: List<Icon> = [],              // Whether or not they're on a plan.
   lines: List<List<Place>> = [],
-  words: List<Text> = [],  // All the text that isn't on a plan.
+  // The square behind each, and the one that it points at.
+  arrowheads: Set<(Place, Place)> = Set(),
+  wings: List<Wing> = [],
+  words: List<Figure> = [],  // All the text that isn't on a symbol.
 }
 
-fn numbers(text: Str) -> List<Int> {
-  text.split_in(ascii_set("(), hv")).filter_map(word => word.to_int())
+fn Figure.is_wall(self) -> Bool {
+  @fill is none and @stroke is some(ink) and ink.brightness() < 60
 }
 
-fn place_at(point: [Int], floor: Int) -> Place {
-  Place { floor, square: Square { x: point[0] / pitch, y: point[1] / pitch } }
+fn Figure.is_tint(self) -> Bool {
+  @form is :lines(lines)
+    and @fill is not none
+    and @stroke is none
+    and lines.all(line => line.size == 5)
+}
+
+// Goes by the shape alone, as on a page that's printed in black and white.
+fn Figure.symbol(self) -> Symbol {
+  lines = match @form {
+    :disc => return :number
+    :box => return :stop
+    :lines(lines) => lines
+    :words(_) => panic("words aren't a symbol")
+  }
+
+  corners = Set.of(lines.flat_map(line => line))
+  points_up = corners.count(corner => corner.y == @area.top) == 1
+  points_down = corners.count(corner => corner.y == @area.bottom) == 1
+  match (corners.size, points_up, points_down) {
+    (4, false, false) if lines.size == 2 => :skip
+    (5, true, false) => :up
+    (5, false, true) => :down
+    (7, true, false) => :entrance
+    (10, true, false) => :goal
+    else => panic("a shape means nothing")
+  }
+}
+
+// A plan is a thick wall, and its name is the first text above it.
+fn find_plans(picture: Picture) -> List<Area> {
+  plans = picture.figures
+    .filter(figure => figure.is_wall() and figure.stroke_width > 2)
+    .map(wall => wall.area)
+  for index, plan in plans {
+    name = picture.figures
+      .filter(
+        figure => figure.form is :words(_)
+          and figure.area.shares_columns(plan)
+          and figure.area.top < plan.top
+      )
+      .max_by(figure => figure.area.bottom)
+    expect name?.text() == "Floor {index + 1}"
+  }
+
+  plans
+}
+
+// A plan, and the row of squares to its south, where the entrance's arrow is.
+pub fn grounds(plan: Area) -> Area { Area { ..plan, bottom: plan.bottom + pitch } }
+
+pub fn Page.floor_of(self, area: Area) -> Int? {
+  @plans.find_where(plan => grounds(plan).encloses(area)).map(index => index + 1)
+}
+
+fn Page.place_at(self, point: Point, floor: Int) -> Place {
+  plan = @plans[floor - 1]
+  Square { x: (point.x - plan.left).floor_div(pitch), y: (point.y - plan.top).floor_div(pitch) }.on(
+    floor
+  )
+}
+
+pub fn Page.area_of(self, place: Place) -> Area {
+  left = @plans[place.floor - 1].left + place.square.x * pitch
+  top = @plans[place.floor - 1].top + place.square.y * pitch
+  Area { left, top, right: left + pitch, bottom: top + pitch }
 }
 
 pub fn read_page(svg: Str) -> Page {
-  var page = Page {}, depth_in_plan = 0, position: List<Int> = []
-  for token in html.tokens(svg) {
-    match token {
-      :start(tag) if tag.get("class") == "plan" => {
-        page.floors += 1
-        depth_in_plan = 1
-      }
-      :start(tag) if depth_in_plan > 0 => {
-        if tag.name == "g" { depth_in_plan += 1 }
-        if tag.get("transform") is some(shift) { position = numbers(shift) }
-        page.notice(tag, position)
-      }
-      :end(name) if name == "g" and depth_in_plan > 0 => depth_in_plan -= 1
-      :text(text) if text.is_blank() => {}
-      :text(text) if depth_in_plan > 0 => page.marks[page.marks.size - 1].label = text
-      :text(text) => page.words.push(text)
-      else => {}
+  picture = paint(svg)
+  var page = Page { plans: find_plans(picture) }
+  for figure in picture.figures[1..] {
+    match figure.form {
+      :words(_) => page.read_words(figure)
+      :lines(lines) if figure.is_wall() => page.read_walls(lines, figure)
+      :lines(lines) if figure.is_tint() => page.read_wing(lines, figure)
+      :lines(lines) if figure.fill is none => page.read_trail(lines, figure)
+      :lines(lines) if lines[0].size == 4 => page.read_arrowhead(lines[0][..3], figure)
+      else => page.icons.push(Icon { symbol: figure.symbol(), figure })
     }
   }
 
   page
 }
 
-fn Page.notice(edit self, tag: html.Tag, position: [Int]) {
-  class = tag.get("class") else return
-  match class {
-    "wing" => {}
-    "walls" => for stroke in (tag.get("d") else panic("a path has data")).split('M') {
-      if stroke.is_empty() { continue }
-      after = place_at(numbers(stroke), @floors)
-      (east, south) = if stroke.has('h') { (0, -1) } else { (-1, 0) }
-      @walls.add((after.square.shifted(east, south).on(@floors), after))
-    }
-    "leg" => {
-      points = tag.get("points") else panic("a line has points")
-      @lines.push(points.words().map(point => place_at(numbers(point), @floors)))
-    }
-    else => @marks.push(Seen { class, place: place_at(position, @floors) })
+fn Page.floor_under(self, figure: Figure) -> Int {
+  @floor_of(figure.area) else panic("it's on a plan")
+}
+
+fn Page.read_words(edit self, figure: Figure) {
+  if @icons.last() is some(icon)
+      and icon.lettering is none
+      and icon.figure.area.encloses(figure.area) {
+    @icons[@icons.size - 1].lettering = figure
+  } else {
+    @words.push(figure)
   }
 }
 
-pub fn Page.marks_of(self, classes: [Str]) -> List<Seen> {
-  @marks.filter(mark => classes.has(mark.class))
+fn Page.read_walls(edit self, lines: [List<Point>], figure: Figure) {
+  floor = @floor_under(figure)
+  for line in lines {
+    after = @place_at(line[0], floor)
+    square = @area_of(after)
+    corner = Point { x: square.left, y: square.top }
+    is_north = line == [corner, Point { ..corner, x: square.right }]
+    expect is_north or line == [corner, Point { ..corner, y: square.bottom }]
+    before = if is_north { after.square.shifted(0, -1) } else { after.square.shifted(-1, 0) }
+    @walls.add((before.on(floor), after))
+  }
+}
+
+fn Page.read_wing(edit self, tiles: [List<Point>], figure: Figure) {
+  floor = @floor_under(figure)
+  places = tiles.map(tile => @place_at(Area.around(tile).center(), floor))
+  expect tiles.map(tile => Area.around(tile)) == places.map(place => @area_of(place))
+  expect tiles.all(tile => Set.of(tile).size == 4)
+  @wings.push(Wing { tint: figure.fill else panic("a tint is filled"), places: Set.of(places) })
+}
+
+fn Page.read_trail(edit self, lines: [List<Point>], figure: Figure) {
+  floor = @floor_under(figure)
+  for line in lines {
+    places = line.map(point => @place_at(point, floor))
+    expect line == places.map(place => @area_of(place).center())
+    @lines.push(places)
+  }
+}
+
+// An arrowhead's tip is the corner that's in line with the middle of the other two.
+fn Page.read_arrowhead(edit self, corners: [Point], figure: Figure) {
+  floor = @floor_under(figure)
+  middle = figure.area.center()
+  [tip] = corners.filter(corner => corner.x == middle.x or corner.y == middle.y)
+    else panic("it has one tip")
+  base = Area.around(corners.filter(corner => corner != tip)).center()
+  @arrowheads.add((@place_at(base, floor), @place_at(tip, floor)))
+}
+
+// The square that a symbol is on, unless it's in a list or a legend.
+pub fn Page.place_of(self, icon: Icon) -> Place? {
+  @place_at(icon.figure.area.center(), try @floor_of(icon.figure.area))
+}
+
+pub fn Page.marks(self) -> List<Seen> {
+  @icons.filter_map(icon => Seen {
+    symbol: icon.symbol,
+    place: try @place_of(icon),
+    label: icon.label(),
+  })
+}
+
+pub fn Page.marks_of(self, symbols: [Symbol]) -> List<Seen> {
+  @marks().filter(mark => symbols.has(mark.symbol))
+}
+
+pub fn Page.says(self, text: Str) -> Bool { @words.any(figure => figure.text() == text) }
+
+// The symbols that aren't on a plan, each with the words to its right.
+pub fn Page.entries(self) -> List<(Icon, Figure)> {
+  @icons.filter(icon => @place_of(icon) is none).map(icon => {
+    area = icon.figure.area
+    caption = @words
+        .filter(
+          figure => figure.area.shares_rows(area)
+            and area.right <= figure.area.left < area.right + pitch
+        )
+        .first()
+      else panic("a symbol has a caption")
+    (icon, caption)
+  })
 }
 
 // Where a reader could go: through any gap in the walls, and between landings with the same letter.
 pub fn Page.model(self) -> Model {
-  [arrow] = @marks_of(["entrance"]) else panic("there's one entrance")
-  [star] = @marks_of(["goal"]) else panic("there's one goal")
+  [arrow] = @marks_of([:entrance]) else panic("there's one entrance")
+  [star] = @marks_of([:goal]) else panic("there's one goal")
   entrance = arrow.place.square.shifted(0, -1).on(arrow.place.floor)
-  landings = @marks_of(["up", "down", "stop"])
+  landings = @marks_of([:up, :down, :stop])
 
   var links = List<(Place, Place)>(), visited = Set<Place>(), waiting: List<Place> = [entrance]
   while waiting.pop() is some(here) {

@@ -51,6 +51,19 @@ pub fn Figure.text(self) -> Text {
   if @form is :words(text) { text } else { "" }
 }
 
+// A line in black, or nearly so.
+pub fn Figure.is_wall(self) -> Bool {
+  @fill is none and @stroke is some(ink) and ink.brightness() < 60
+}
+
+// Filled squares, with no edges.
+pub fn Figure.is_tint(self) -> Bool {
+  @form is :lines(lines)
+    and @fill is not none
+    and @stroke is none
+    and lines.all(line => line.size == 5)
+}
+
 // The figures are in the order that they're painted, starting with the paper.
 pub data Picture { area: Area, figures: List<Figure> }
 

@@ -29,17 +29,6 @@ pub data Page {
   words: List<Figure> = [],  // All the text that isn't on a symbol.
 }
 
-fn Figure.is_wall(self) -> Bool {
-  @fill is none and @stroke is some(ink) and ink.brightness() < 60
-}
-
-fn Figure.is_tint(self) -> Bool {
-  @form is :lines(lines)
-    and @fill is not none
-    and @stroke is none
-    and lines.all(line => line.size == 5)
-}
-
 // Goes by the shape alone, as on a page that's printed in black and white.
 fn Figure.symbol(self) -> Symbol {
   lines = match @form {

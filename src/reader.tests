@@ -178,6 +178,10 @@ pub fn Page.marks_of(self, symbols: [Symbol]) -> List<Seen> {
   @marks().filter(mark => symbols.has(mark.symbol))
 }
 
+pub fn Page.has_wall(self, here: Place, next: Place) -> Bool {
+  @walls.has((here, next)) or @walls.has((next, here))
+}
+
 pub fn Page.says(self, text: Str) -> Bool { @words.any(figure => figure.text() == text) }
 
 // The symbols that aren't on a plan, each with the words to its right.
@@ -208,9 +212,7 @@ pub fn Page.model(self) -> Model {
     visited.add(here)
     if visited.size > 10_000 { panic("there's a hole in the outer wall") }
 
-    var exits = here.neighbors().filter(next => {
-      next != arrow.place and not @walls.has((here, next)) and not @walls.has((next, here))
-    })
+    var exits = here.neighbors().filter(next => next != arrow.place and not @has_wall(here, next))
 
     if landings.first_where(mark => mark.place == here) is some(landing) {
       exits += landings.filter(mark => mark.label == landing.label).map(mark => mark.place)

@@ -29,6 +29,10 @@ pub data Color { red: Int, green: Int, blue: Int }
 // From 0 to 255, as it would print in black and white.
 pub fn Color.brightness(self) -> Int { (30 * @red + 59 * @green + 11 * @blue) / 100 }
 
+pub fn Color.distance(self, other: Color) -> Int {
+  (@red - other.red).abs() + (@green - other.green).abs() + (@blue - other.blue).abs()
+}
+
 fn parse_color(text: Str) -> Color? {
   if text == "none" { return none }
   [red, green, blue] =

@@ -2,7 +2,7 @@
 // visits.
 import ./grid { Place }
 import ./outline { Outline }
-import ./shafts { Shafts, a_shaft_passes_its_stops, no_square_is_shared }
+import ./shafts { Shafts, a_shaft_passes_its_stops }
 
 // Every passage and shaft is indoors, and no passage leads into an elevator on a floor that it
 // skips. The entrance is in the south wall of floor 1, and neither it nor the goal is in a shaft.
@@ -92,8 +92,6 @@ pub proof fn no_route_strays(building: Building, route: [Place]) {
 proof fn no_move_strays(building: Building, from: Place, to: Place) {
   require building.is_move(from, to)
   claim building.is_walkable(to)
-
-  no_square_is_shared(building.shafts, to)
 }
 
 pub fn Building.is_open(self, from: Place, to: Place) -> Bool {

@@ -2,7 +2,6 @@
 import ./building { Building }
 import ./grid { Place }
 import ./search { Measure, survey }
-import ./shafts { a_shaft_passes_its_stops }
 
 // `detours` is how often every solution has to leave the goal's floor and come back.
 pub table Grade | detours: Int {
@@ -132,7 +131,6 @@ fn first_faulty_landing(building: Building) -> Place? {
   }
 
   for shaft in building.shafts.all {
-    proof a_shaft_passes_its_stops(shaft)
     for floor in shaft.stops {
       landing = shaft.square.on(floor)
       if not building.is_dead_end(landing) { return landing }

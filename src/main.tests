@@ -114,3 +114,11 @@ test "by default it makes a medium maze on four floors of 12 by 12" with scenari
     expect run_command("--seed 5").stdout == puzzle.draw(made, 5)
   })
 }
+
+test "it refuses a size that's too small for the shape" with scenarios {
+  with_tool(() => {
+    expect run_command("--shape u --width 2 --depth 30 --grade easy --seed 1 -o maze.svg")
+      == refusal(2, "--shape u has to be at least 3 squares wide and 2 deep")
+    expect read_file("maze.svg") is none
+  })
+}

@@ -16,6 +16,11 @@ test "each shape looks like its name" {
   expect Outline.of_shape(:courtyard, 4, 3).rows() == "#### #..# ####"
 }
 
+test "a T or a cross that's 3 squares across isn't a rectangle" {
+  expect Outline.of_shape(:t, 3, 4).rows() == "### ### .#. .#."
+  expect Outline.of_shape(:cross, 8, 3).rows() == "..####.. ######## ..####.."
+}
+
 test "a drawing loses its margins, and may have ragged lines" {
   expect Outline.parse("\n....\r\n  #\r\n. ###.\n\n").rows() == "#.. ###"
 }

@@ -38,3 +38,34 @@ test "a shape of at least 3 by 3 fills its box, and reads back from its drawing"
   expect outline.width == width and outline.depth == depth
   expect Outline.parse(outline.rows().replace(" ", "\n")) == outline
 }
+
+// Merges each run of rows or columns that are alike, which leaves the form without its proportions.
+fn Outline.form(self) -> Text {
+  var rows = @rows().split(' ').list()
+  rows.dedup()
+  columns =
+    List.filled_by(@width, x => x).filter(x => x == 0 or rows.any(row => row[x] != row[x - 1]))
+  rows.map(row => columns.map(x => row[x..x + 1]).join("")).join(" ")
+}
+
+table form_of(shape: Shape) -> Str {
+  :rectangle => "#"
+  :l         => "#. ##"
+  :t         => "### .#."
+  :u         => "#.# ###"
+  :h         => "#.# ### #.#"
+  :cross     => ".#. ### .#."
+  :courtyard => "### #.# ###"
+}
+
+test "a shape has the form and the size that were asked for, or is refused if the form can't fit" {
+  (shape, width, depth) = (each(Shape.all), each(1..=12), each(1..=12))
+  smallest = Outline.parse(form_of(shape).replace(" ", "\n"))
+  fits = width >= smallest.width and depth >= smallest.depth
+  outline = Outline.of_shape(shape, width, depth) catch OutlineError(_) {
+    expect not fits
+    return
+  }
+
+  expect (outline.form(), outline.width, outline.depth) == (form_of(shape), width, depth)
+}

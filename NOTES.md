@@ -16,7 +16,7 @@
 
 ## Other rules
 - Every floor has the same outline, which has to be in one piece. A drawing's margins are dropped.
-- A shape that's under 3 squares wide or deep may lose the parts that don't fit, and come out smaller than was asked, or be refused as empty or in pieces.
+- A shape fills the width and depth that were asked for, and is refused if they can't hold all of its parts. An L needs 2 by 2, a T or a U 3 wide by 2 deep, and an H, a cross or a courtyard 3 by 3.
 - The entrance is in the south wall of floor 1. The goal may be on any floor, including that one. Neither is on a stair or an elevator.
 - A stair joins two floors that are next to each other. An elevator has two or three stops, and skips at least one floor, so a building of two floors has only stairs.
 - With three floors or more, the best route takes both a stair and an elevator.

@@ -12,7 +12,7 @@ pub type Outline {
 }
   claim every square in @squares { 0 <= square.x < @width and 0 <= square.y < @depth }
 
-pub type OutlineError = empty | in_pieces | unknown_symbol(line: Int)
+pub type OutlineError = empty | in_pieces | unknown_symbol(line: Int) | too_small(Shape)
 
 pub OutlineError is Shown {
   fn text(self) -> LogLine {
@@ -20,16 +20,26 @@ pub OutlineError is Shown {
       :empty => "the outline has no squares"
       :in_pieces => "the outline isn't all in one piece"
       :unknown_symbol(line) => "line {line} of the outline may have only #, periods and spaces"
+      :too_small(shape) => "--shape {shape} has to be at least {shape.min_width} squares wide and {shape.min_depth} deep"
     }
   }
 }
 
-pub type Shape = rectangle | l | t | u | h | cross | courtyard
+// In a smaller box, a shape would lose one of its parts.
+pub table Shape | min_width: Int | min_depth: Int {
+  rectangle     | 1              | 1
+  l             | 2              | 2
+  t             | 3              | 2
+  u             | 3              | 2
+  h             | 3              | 3
+  cross         | 3              | 3
+  courtyard     | 3              | 3
+}
 
 fn Shape.covers(self, square: Square, width: Length, depth: Length) -> Bool {
   is_center = width / 3 <= square.x < width - width / 3
   is_middle = depth / 3 <= square.y < depth - depth / 3
-  is_in_stem = width / 4 <= square.x < width - width / 4
+  is_in_stem = is_between_arms(square.x, width)
   is_south = square.y >= depth / 2
   match self {
     :rectangle => true
@@ -37,12 +47,20 @@ fn Shape.covers(self, square: Square, width: Length, depth: Length) -> Bool {
     :t => is_in_stem or not is_south
     :u => is_south or not is_center
     :h => is_middle or not is_center
-    :cross => is_in_stem or depth / 4 <= square.y < depth - depth / 4
+    :cross => is_in_stem or is_between_arms(square.y, depth)
     :courtyard => not (is_center and is_middle)
   }
 }
 
+// The arms of a T or a cross each take a quarter of its length, and at least one square.
+fn is_between_arms(position: Int, length: Length) -> Bool {
+  arm = max(1, length / 4)
+  arm <= position < length - arm
+}
+
 pub fn Outline.of_shape(shape: Shape, width: Length, depth: Length) -> Outline {
+  if width < shape.min_width or depth < shape.min_depth { fail OutlineError.too_small(shape) }
+
   var squares = List<Square>()
   for y in 0..depth {
     for x in 0..width {

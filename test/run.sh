@@ -29,6 +29,9 @@ expect_exit 0 "$PROGRAM" --outline outline.txt --floors 3 --seed 7
 expect_exit 2 "$PROGRAM" --outline outline.txt --out ./outline.txt
 expect_text outline.txt '##########'
 
+# The puzzle is printed into the file `out`, so the key can't go there.
+expect_exit 2 "$PROGRAM" --seed 7 --key out
+
 expect_exit 3 "$PROGRAM" --outline missing
 expect_text err 'no such file or folder'
 

@@ -24,4 +24,4 @@
 - The puzzle doesn't show where one wing ends and the next begins. Only the key does.
 - Shafts are lettered by position, elevators first, without I and O. The letters say nothing about the route.
 - Of the first three buildings that earn the grade, the one with the most floor changes is used. If none of 1,000 earns it, the program says so and saves nothing. It never lowers the grade.
-- `--out`, `--key` and `--outline` can't name the same file. The puzzle is written first, and stays if the key can't be saved.
+- `--out`, `--key` and `--outline` can't name the same file, and the puzzle can't be printed into the key's file or the outline's. The puzzle is written first, and stays if the key can't be saved.

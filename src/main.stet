@@ -31,7 +31,10 @@ data Options {
 
 Options is cli.Cli { shape as "--shape", grade as "--grade", out as "-o --out" }
 
-type SameFile {}
+table SameFile | message: LogLine {
+  named_twice  | "two options name the same file"
+  printed_into | "standard output is the same file as --outline or --key"
+}
 
 fn read_outline(options: Options) -> Outline {
   if options.outline is some(file) { return Outline.parse(io.read_text(file.path())) }
@@ -41,7 +44,16 @@ fn read_outline(options: Options) -> Outline {
 
 fn refuse_same_file(first: cli.File?, second: cli.File?) {
   (some(a), some(b)) = (first, second) else return
-  if a.text() == b.text() or io.is_same_file(a.path(), b.path()) { fail SameFile {} }
+  if a.text() == b.text() or io.is_same_file(a.path(), b.path()) { fail SameFile.named_twice }
+}
+
+// Only a regular file can be spoiled. A terminal, say, may both give the outline and show the
+// puzzle.
+fn refuse_printing_into(option: cli.File?) {
+  file = option else return
+  if io.stat(file.path())?.kind == :file and io.is_same_file(file.path(), "/dev/stdout") {
+    fail SameFile.printed_into
+  }
 }
 
 fn run(options: Options) {
@@ -58,6 +70,10 @@ fn run(options: Options) {
   refuse_same_file(options.outline, options.out)
   refuse_same_file(options.outline, options.key)
   refuse_same_file(options.out, options.key)
+  if options.out is none {
+    refuse_printing_into(options.outline)
+    refuse_printing_into(options.key)
+  }
 
   seed = options.seed else u64(Random.below(fresh_seeds))
   made = maker.make(read_outline(options), options.floors, options.grade, seed)
@@ -82,7 +98,7 @@ fn main() -> u8 {
         "floormaze: found no {options.grade} maze in {maker.max_drafts} tries. Try a roomier outline or an easier grade",
       )
       OutlineError(e) => io.report(2, "floormaze: {e}")
-      SameFile(_) => io.report(2, "floormaze: two options name the same file")
+      SameFile(e) => io.report(2, "floormaze: {e.message}")
       io.Error(e) => io.report(3, "floormaze: {e}")
     }
   }

@@ -47,6 +47,10 @@ test "so is one in a tower that's taller than any elevator" {
   expect_as_stated(make(Outline.of_shape(:rectangle, 8, 8), 14, each(Grade.all), 1))
 }
 
+test "a slender tower gets a maze" {
+  expect make(Outline.of_shape(:rectangle, 4, 4), 100, :medium, 1).building.floors == 100
+}
+
 test "the seed decides the maze" {
   footprint = Outline.of_shape(:rectangle, 8, 8)
   expect make(footprint, 3, :medium, 1).building == make(footprint, 3, :medium, 1).building

@@ -1,5 +1,5 @@
 import graph
-import ./outline { Outline }
+import ./outline { Outline, Shape }
 import ./search { survey }
 
 type Floors = Int where 2 <= it <= 9
@@ -53,5 +53,30 @@ test "no passage joins two wings that have doors" (floors: Floors, seed: u64) {
     )
     entered = on_foot.map(place => draft.wing_at[place])
     expect entered.all(other => other == id or draft.wings[other].doorsteps.is_empty())
+  }
+}
+
+type Side = Int where 3 <= it <= 8
+type TowerFloors = Int where 21 <= it <= 40
+type WingCount = Int where 2 <= it <= 5
+
+test "in a tower, all of a floor can be reached if any of it can" (
+  shape: Shape,
+  width: Side,
+  depth: Side,
+  floors: TowerFloors,
+  wings: WingCount,
+  seed: u64,
+) {
+  var rng = random.new(seed)
+  outline = Outline.of_shape(shape, width, depth)
+  var draft = Draft(outline, floors, wings, edit rng)
+  Tree.grow(edit draft, edit rng).add_loops(floors, edit draft, edit rng)
+  building = draft.finish(draft.wing_at[draft.entrance], edit rng) else return
+
+  reached = survey(building, :floor_changes).fewest
+  for floor in Set.of(reached.keys().map(place => place.floor)) {
+    places = outline.squares.map(square => square.on(floor))
+    expect places.filter(place => not reached.has(place) and not building.shafts.skip(place)) == []
   }
 }

@@ -1,4 +1,5 @@
 // A building under construction. Wings come first, then shafts, and then corridors around those.
+import graph
 import random { Rng }
 import ./building { Building }
 import ./grid { Place, Square }
@@ -43,18 +44,37 @@ pub fn Draft.has_room_for(self, shaft: Shaft) -> Bool {
   every floor in shaft.bottom()..=shaft.top() { @can_spare(shaft.square.on(floor)) }
 }
 
-// The eight squares around one, in order, with the four that share a side at the even positions.
-const ring: [(Int, Int); 8] = [(0, -1), (1, -1), (1, 0), (1, 1), (0, 1), (-1, 1), (-1, 0), (-1, -1)]
+// One wing that's cut off spoils a whole draft, so a tower can't leave that to chance. A lower
+// building takes the risk, since the wing may yet get a door, and narrow outlines depend on that.
+const lowest_tower = 21
 
 // Whether a shaft here would leave its wing's doors clear, and its corridors in one piece.
 fn Draft.can_spare(self, place: Place) -> Bool {
   wing = @wing_at[place]
-  if not @is_corridor(place, wing) or @wings[wing].doorsteps.has(place.square) { return false }
+  @is_corridor(place, wing)
+    and not @wings[wing].doorsteps.has(place.square)
+    and has_way_around(place, next => @is_corridor(next, wing))
+    and (@floors < lowest_tower or not @would_cut_off_a_wing(place))
+}
 
-  // The corridors on its sides have to be joined to each other around its corners.
-  open = ring.map(
-    ((east, south)) => @is_corridor(place.square.shifted(east, south).on(place.floor), wing)
-  )
+// Whether a shaft here would split its floor, and leave a piece that has no door.
+fn Draft.would_cut_off_a_wing(self, place: Place) -> Bool {
+  if has_way_around(place, next => @is_free(next)) { return false }
+
+  sides = Set.of(place.neighbors().filter(side => @is_free(side)))
+  sides.any(side => {
+    piece =
+      graph.reachable([side], from => from.neighbors().filter(to => to != place and @is_free(to)))
+    not piece.has_all(sides) and piece.all(part => @wings[@wing_at[part]].doorsteps.is_empty())
+  })
+}
+
+// The eight squares around one, in order, with the four that share a side at the even positions.
+const ring: [(Int, Int); 8] = [(0, -1), (1, -1), (1, 0), (1, 1), (0, 1), (-1, 1), (-1, 0), (-1, -1)]
+
+// Whether this place has open squares on its sides, all joined to each other around its corners.
+fn has_way_around(place: Place, is_open: fn(Place) -> Bool) -> Bool {
+  open = ring.map(((east, south)) => is_open(place.square.shifted(east, south).on(place.floor)))
   sides = [0, 2, 4, 6].count(i => open[i])
   corners = [0, 2, 4, 6].count(i => open[i] and open[i + 1] and open[(i + 2) % 8])
   1 <= sides <= corners + 1
@@ -63,6 +83,9 @@ fn Draft.can_spare(self, place: Place) -> Bool {
 fn Draft.is_corridor(self, place: Place, wing: WingId) -> Bool {
   @wing_at.get(place) == wing and @shafts.find(place) is none
 }
+
+// Whether this is a corridor of any wing.
+fn Draft.is_free(self, place: Place) -> Bool { @wing_at.has(place) and @shafts.find(place) is none }
 
 // Each landing gets just one door, so a reader never has to wonder about walking through it.
 pub fn Draft.add_shaft(edit self, shaft: Shaft, edit rng: Rng) {

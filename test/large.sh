@@ -1,5 +1,5 @@
 #!/bin/sh
-# Makes a very tall building and a very wide one, and counts the plans and legs in their keys.
+# Makes two very tall buildings and a very wide one, and counts the plans and legs in their keys.
 set -eu
 
 check() {
@@ -12,4 +12,5 @@ check() {
 }
 
 check 1000
+check 4000 --shape u --width 8 --depth 8
 check 4 --shape courtyard --width 200 --depth 200

@@ -4,6 +4,9 @@
 - **What is one floor change?** Here it's one flight of stairs or one elevator ride, however many floors the ride passes.
 - **Which detour earns a grade?** Here it's leaving the goal's floor and coming back. The grade is the number of times that every route has to do so.
 - **What is a shortcut?** Here it's any route with fewer detours than the grade, even one that's longer than the best route.
+- **Does a seed have to make the same maze in later versions?** Here it doesn't. The page shows the seed but not the shape or a version, so a key is best saved along with its puzzle.
+- **Does a cramped outline have to get a maze whenever there is one?** Here it doesn't. A 3 by 3 of four floors gets a medium maze from about two seeds in three.
+- **Should there be a largest building?** Here there's none, so a mistyped size runs until memory is gone.
 
 ## Rules that must always hold
 1. The route in the key gets me from the entrance to the goal, and never goes through a wall.

@@ -25,7 +25,7 @@ For an outline of your own, draw a `#` for each square indoors, and a period or 
 
 One floor change is a flight of stairs, or an elevator ride of any length.
 
-It exits with 1 if it finds no maze, 2 for a wrong option or outline, and 3 if a file can't be read or written. Any shape of 8 by 8 has room for every grade. Only memory limits the size: a million squares take about 20 seconds and 500 MB.
+It exits with 1 if it finds no maze, 2 for a wrong option or outline, and 3 if a file can't be read or written. Any shape of 8 by 8 has room for every grade. In a smaller or narrower outline, it may find no maze even though there is one, and another seed may do better. Only memory limits the size: a million squares take about 500 MB and 20 seconds, or up to a minute if they're on thousands of floors.
 
 ## What's proved
 The proofs are about the maze that's handed to the drawing code, and stop there. They don't cover the SVG, or say that a maze is ever found.
@@ -49,9 +49,9 @@ Only a bug could break the other two, and the program would stop before it saved
 - The drawing. Tests work out what the SVG paints and where, tell its symbols apart by their shapes, and solve what it shows by trying every route. They compare that with the page's words and legend, and with the key's lines, numbers, arrowheads, tints and list.
 - That nothing on a page is cut off, overlaps something else or is too faint to see. The tests use no real viewer, and estimate the size of text as it would be in Helvetica or Arial.
 - That the puzzle gives away neither the wings nor the route.
-- That a maze is found when there's room for one, and is the longest of the first three.
+- That a maze is found for a shape of 8 by 8 or more, and is the longest of the first three.
 - That there's only one best route, that it has exactly as many detours as the grade says, and that it takes both a stair and an elevator if there are three floors or more.
-- Reading the options, and saving the files.
+- Reading the options, and saving the puzzle and the key, each to its own file.
 
 ## The code
 | In src/ | Job |

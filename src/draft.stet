@@ -44,17 +44,21 @@ pub fn Draft.has_room_for(self, shaft: Shaft) -> Bool {
   every floor in shaft.bottom()..=shaft.top() { @can_spare(shaft.square.on(floor)) }
 }
 
-// One wing that's cut off spoils a whole draft, so a tower can't leave that to chance. A lower
-// building takes the risk, since the wing may yet get a door, and narrow outlines depend on that.
-const lowest_tower = 21
-
 // Whether a shaft here would leave its wing's doors clear, and its corridors in one piece.
 fn Draft.can_spare(self, place: Place) -> Bool {
   wing = @wing_at[place]
   @is_corridor(place, wing)
     and not @wings[wing].doorsteps.has(place.square)
     and has_way_around(place, next => @is_corridor(next, wing))
-    and (@floors < lowest_tower or not @would_cut_off_a_wing(place))
+}
+
+// One wing that's cut off spoils a whole draft, so a tower can't leave that to chance. A lower
+// building takes the risk, since the wing may yet get a door, and narrow outlines depend on that.
+const lowest_tower = 21
+
+pub fn Draft.is_too_risky(self, shaft: Shaft) -> Bool {
+  @floors >= lowest_tower
+    and any floor in shaft.bottom()..=shaft.top() { @would_cut_off_a_wing(shaft.square.on(floor)) }
 }
 
 // Whether a shaft here would split its floor, and leave a piece that has no door.

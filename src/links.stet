@@ -108,7 +108,9 @@ fn propose_shaft(
     var candidates = List<Shaft>()
     for square in squares {
       shaft = Shaft { square, stops }
-      if other_wings(draft, shaft, from).all(is_wanted) and draft.has_room_for(shaft) {
+      if other_wings(draft, shaft, from).all(is_wanted)
+          and draft.has_room_for(shaft)
+          and not draft.is_too_risky(shaft) {
         candidates.push(shaft)
         if candidates.size == square_candidates { break }
       }

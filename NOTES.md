@@ -1,12 +1,8 @@
 # Notes
 
 ## Open questions about the spec
-- **What is one floor change?** Here it's one flight of stairs or one elevator ride, however many floors the ride passes.
-- **Which detour earns a grade?** Here it's leaving the goal's floor and coming back. The grade is the number of times that every route has to do so.
-- **What is a shortcut?** Here it's any route with fewer detours than the grade, even one that's longer than the best route.
-- **Does a seed have to make the same maze in later versions?** Here it doesn't. The page shows the seed but not the shape or a version, so a key is best saved along with its puzzle.
-- **Does a cramped outline have to get a maze whenever there is one?** Here it doesn't. A 3 by 3 of four floors gets a medium maze from about two seeds in three.
-- **Should there be a largest building?** Here there's none, so a mistyped size runs until memory is gone.
+- **Is a mirror image a repeat?** Here it isn't. Two mazes are alike if they have the same walls, stairs, elevators, entrance and goal, with north up.
+- **May a plan's outer wall overhang the margin?** Here it may not. So a puzzle is at most 29 squares wide on A4, where 30 would be 0.4 mm over on each side, and 30 on letter.
 
 ## Rules that must always hold
 1. The route in the key gets me from the entrance to the goal, and never goes through a wall.
@@ -16,8 +12,16 @@
 5. I can't get into an elevator on a floor that it skips.
 6. A wing is sealed, so I can only leave it by a stair or an elevator, but there's no wing that I can't get to.
 7. The key numbers the legs in the order that I walk them, and leaves none out.
+8. In a book, I never have to turn a page to follow a route, in a puzzle or in its key.
+9. A book has just the mazes that I listed, no two alike, and each page reference leads to that same maze.
+10. Every maze in a book keeps rules 1 to 7.
 
 ## Other rules
+- One floor change is one flight of stairs or one elevator ride, however many floors the ride passes.
+- A detour is leaving the goal's floor and coming back, and the grade is the number that every route has to make. A shortcut is any route with fewer, even one that's longer than the best route.
+- A seed needn't make the same maze in later versions.
+- A cramped outline needn't get a maze whenever there is one.
+- A single run has no largest building, so a mistyped size runs until memory is gone.
 - Every floor has the same outline, which has to be in one piece. A drawing's margins are dropped.
 - A shape fills the width and depth that were asked for, and is refused if they can't hold all of its parts. An L needs 2 by 2, a T or a U 3 wide by 2 deep, and an H, a cross or a courtyard 3 by 3.
 - The entrance is in the south wall of floor 1. The goal may be on any floor, including that one. Neither is on a stair or an elevator.
@@ -28,3 +32,14 @@
 - Shafts are lettered by position, elevators first, without I and O. The letters say nothing about the route.
 - Of the first three buildings that earn the grade, the one with the most floor changes is used. If none of 1,000 earns it, the program says so and saves nothing. It never lowers the grade.
 - `--out`, `--key` and `--outline` can't name the same file, and the puzzle can't be printed into the key's file or the outline's. The puzzle is written first, and stays if the key can't be saved.
+
+## Other rules for a book
+- A line of only spaces is blank, so it ends a drawing. A drawing that's empty, in pieces or too large is blamed on the line that says `outline`.
+- Of the lines that are bad or whose plans alone are too large, the first is named. The folder is looked at after the list, and before any maze is made.
+- There's no largest count. After `page-999.svg` comes `page-1000.svg`.
+- A reference to two facing pages gives the first. Both of them have the heading and the reference.
+- A floor's list of elevators is below its plan. The lists go to the right of the plans only where that saves a page, or where two pages couldn't hold them otherwise. A key's list of legs is all on its last page.
+- Squares grow in steps of 0.1 mm, and never at the cost of a second page.
+- A maze whose lists don't fit on two pages isn't passed over. The run exits with 2, though another seed might fit.
+- If a page can't be saved, those that were saved are removed. If only the contents can't be printed, the pages stay.
+- The contents can't be printed into the list's file.

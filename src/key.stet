@@ -3,7 +3,7 @@ import graph
 import markup
 import ./building { Building }
 import ./grid { Place }
-import ./layout { captioned, line, stack }
+import ./layout { Entry, line, stack }
 import ./maze { Leg, Maze }
 import ./plan { center, on_square, square_size }
 import ./puzzle { draw_plans, faint, heading }
@@ -16,28 +16,41 @@ const tints: List<Text> = [
   "#dcebfa", "#e0f3d8", "#fdf3cf", "#ebe0f7", "#fde2d3", "#d3f1ee", "#fbe1ec",
 ]
 
+pub const note = "Each tint is a sealed wing. The legs in bold are on the goal's floor."
+
 pub fn draw(maze: Maze, seed: u64) -> Text {
   building = maze.building
   labels = label_shafts(building.shafts.all)
-  legs = maze.legs()
+  answer = Answer(maze, labels)
+  plans = draw_plans(building, labels, floor => answer.background(building, floor))
+  directions = answer.directions.map(entry => entry.draw())
+  itinerary = stack([layout.columns(directions, plans.width, 16), line(note, 14, faint)], 12)
+  title = title_of(maze)
+  layout.svg_file(title, stack([heading(title, maze, seed), plans, itinerary], 28))
+}
 
-  var trails = List.filled_by(building.floors, _ => List<Html>()), directions = List<layout.Block>()
-  for index, leg in legs {
+pub fn title_of(maze: Maze) -> Text { "Key to a maze on {maze.building.floors} floors" }
+
+// What a key adds to its puzzle: the trails on each floor, and a list of the legs.
+pub type Answer { trails: List<List<Html>>, pub readonly directions: List<Entry> }
+
+pub fn Answer.new(maze: Maze, labels: [Text]) -> Answer {
+  building = maze.building
+  var trails = List.filled_by(building.floors, _ => List<Html>()), directions = List<Entry>()
+  for index, leg in maze.legs() {
     trails[leg.start().floor - 1].push(trail(leg, index + 1))
-    directions.push(
-      captioned(
-        badge(index + 1),
-        line(describe(leg, building, labels), is_bold: leg.start().floor == building.goal.floor),
-      )
-    )
+    directions.push(Entry {
+      icon: badge(index + 1),
+      caption: describe(leg, building, labels),
+      is_bold: leg.start().floor == building.goal.floor,
+    })
   }
 
-  plans =
-    draw_plans(building, labels, floor => "{tinted_wings(building, floor)}{trails[floor - 1]}")
-  note = line("Each tint is a sealed wing. The legs in bold are on the goal's floor.", 14, faint)
-  title = "Key to a maze on {building.floors} floors"
-  itinerary = stack([layout.columns(directions, plans.width, 16), note], 12)
-  layout.svg_file(title, stack([heading(title, maze, seed), plans, itinerary], 28))
+  Answer { trails, directions }
+}
+
+pub fn Answer.background(self, building: Building, floor: Int) -> Html {
+  "{tinted_wings(building, floor)}{@trails[floor - 1]}"
 }
 
 fn describe(leg: Leg, building: Building, labels: [Text]) -> Text {

@@ -16,6 +16,11 @@ pub fn line(text: Str, size: Int = 14, color: Str = ink, is_bold: Bool = false) 
   }
 }
 
+// An item of a list, before it's given a size. Its icon is drawn around the origin.
+pub data Entry { icon: Html, caption: Text, is_bold: Bool = false }
+
+pub fn Entry.draw(self) -> Block { captioned(@icon, line(@caption, is_bold: @is_bold)) }
+
 const icon_size = 28
 const icon_gap = 6
 

@@ -13,6 +13,11 @@ pub fn on_square(square: Square, content: Html) -> Html {
   placed(center(square.x), center(square.y), content)
 }
 
+// `background` goes under the walls and marks.
+pub fn draw(building: Building, floor: Int, labels: [Text], background: Html) -> Html {
+  "<g class='plan'>{background}{marks(building, floor, labels)}{walls(building, floor)}</g>"
+}
+
 // Where the next square is, which corner of this one the wall starts from, and which way it runs.
 table Side | east: Int | south: Int | corner_x: Int | corner_y: Int | direction: Str {
   top      | 0         | -1         | 0             | 0             | "h"
@@ -22,7 +27,7 @@ table Side | east: Int | south: Int | corner_x: Int | corner_y: Int | direction:
 }
 
 // Walls between wings look like any others, or the reader could ignore the corridors.
-pub fn walls(building: Building, floor: Int) -> Html {
+fn walls(building: Building, floor: Int) -> Html {
   var inner = "", outer = ""
   for square in building.outline.squares {
     place = square.on(floor)
@@ -52,7 +57,7 @@ fn Side.wall(self, square: Square) -> Text {
 }
 
 // The shafts, the entrance and the goal.
-pub fn marks(building: Building, floor: Int, labels: [Text]) -> Html {
+fn marks(building: Building, floor: Int, labels: [Text]) -> Html {
   var drawn = List<Html>()
   for square in building.outline.squares {
     index = building.shafts.find(square.on(floor)) else continue

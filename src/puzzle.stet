@@ -1,7 +1,7 @@
 // The page that the reader solves.
 import markup
 import ./building { Building }
-import ./layout { Block, captioned, line, stack }
+import ./layout { Block, Entry, captioned, line, stack }
 import ./maze { Maze }
 import ./plan { square_size }
 import ./shafts { Shaft }
@@ -12,25 +12,30 @@ pub const faint = "#667080"
 pub fn draw(maze: Maze, seed: u64) -> Text {
   building = maze.building
   plans = draw_plans(building, label_shafts(building.shafts.all), _ => "")
-  title = "A maze on {building.floors} floors"
+  has_elevators = building.shafts.all.any(shaft => not shaft.is_stair())
   layout.svg_file(
-    title,
-    stack([heading(title, maze, seed), plans, legend(building, plans.width)], 28),
+    title_of(maze),
+    stack([heading(title_of(maze), maze, seed), plans, legend(has_elevators, plans.width)], 28),
   )
 }
 
+pub fn title_of(maze: Maze) -> Text { "A maze on {maze.building.floors} floors" }
+
 pub fn heading(title: Str, maze: Maze, seed: u64) -> Block {
+  top: List<Block> = [line(title, 30, is_bold: true), line(grade_and_seed(maze, seed), 14, faint)]
+  stack(top + challenge(maze).map(sentence => line(sentence, 16)), 4)
+}
+
+pub fn grade_and_seed(maze: Maze, seed: u64) -> Text {
+  "{maze.grade.name.upper_ascii()} · seed {seed}"
+}
+
+pub fn challenge(maze: Maze) -> [Text; 2] {
   goal = maze.building.goal.floor
-  lines = [
-    line(title, 30, is_bold: true),
-    line("{maze.grade.name.upper_ascii()} · seed {seed}", 14, faint),
-    line(
-      "Reach the star on floor {goal}. The best route takes {maze.floor_changes} floor changes.",
-      16,
-    ),
-    line("You'll have to leave floor {goal} and come back {times(maze.grade.detours)}.", 16),
+  [
+    "Reach the star on floor {goal}. The best route takes {maze.floor_changes} floor changes.",
+    "You'll have to leave floor {goal} and come back {times(maze.grade.detours)}.",
   ]
-  stack(lines, 4)
 }
 
 fn times(count: Int) -> Text {
@@ -45,19 +50,15 @@ fn times(count: Int) -> Text {
 pub fn draw_plans(building: Building, labels: [Text], background: fn(Int) -> Html) -> Block {
   var panels = List<Block>()
   for floor in 1..=building.floors {
-    layers: List<Html> = [
-      background(floor),
-      plan.marks(building, floor, labels),
-      plan.walls(building, floor),
-    ]
     drawing = Block {
       width: building.outline.width * square_size,
       height: (building.outline.depth + 1) * square_size,  // The entrance's arrow is outdoors.
-      content: "<g class='plan'>{layers}</g>",
+      content: plan.draw(building, floor, labels, background(floor)),
     }
 
     name = line("Floor {floor}", 20, is_bold: true)
-    stops = layout.flow(directory(building, floor, labels), drawing.width, 10, 0)
+    entries = directory(building, floor, labels).map(entry => entry.draw())
+    stops = layout.flow(entries, drawing.width, 10, 0)
     panels.push(stack([stack([name, drawing], 8), stops], 0))
   }
 
@@ -71,29 +72,30 @@ fn columns_for(panels: [Block]) -> Int {
 }
 
 // Says where each elevator that stops on this floor goes.
-fn directory(building: Building, floor: Int, labels: [Text]) -> List<Block> {
+pub fn directory(building: Building, floor: Int, labels: [Text]) -> List<Entry> {
   shafts = building.shafts
   building.outline.squares
     .filter_map(square => shafts.find(square.on(floor)))
     .filter(index => Mark.of(shafts.all[index], floor) is :stop)
     .sorted_by(index => (labels[index].size, labels[index][..]))
-    .map(
-      index => captioned(Mark.stop.draw(labels[index]), line(other_stops(shafts.all[index], floor)))
-    )
+    .map(index => Entry {
+      icon: Mark.stop.draw(labels[index]),
+      caption: other_stops(shafts.all[index], floor),
+    })
 }
 
 fn other_stops(elevator: Shaft, floor: Int) -> Text {
   "to " + elevator.stops.filter(stop => stop != floor).map(stop => "{stop}").join(" or ")
 }
 
-fn legend(building: Building, width: Int) -> Block {
+pub fn legend(has_elevators: Bool, width: Int) -> Block {
   var entries: List<Block> = [
     captioned(symbols.arrow, line("Entrance")),
     captioned(symbols.star, line("Goal")),
     captioned(Mark.up.draw(""), line("Stair, one floor up")),
     captioned(Mark.down.draw(""), line("Stair, one floor down")),
   ]
-  if building.shafts.all.any(shaft => not shaft.is_stair()) {
+  if has_elevators {
     entries.push(captioned(Mark.stop.draw(""), line("Elevator stops here")))
     entries.push(captioned(Mark.skip.draw(""), line("Elevator goes past")))
   }

@@ -5,6 +5,17 @@ import ./symbols { ink, placed }
 // A drawing whose top left corner is at the origin.
 pub data Block { width: Int, height: Int, content: Html }
 
+pub fn nothing() -> Block { Block { width: 0, height: 0, content: "" } }
+
+pub fn Block.enlarged(self, tenths: Int) -> Block {
+  scale = "scale({tenths / 10}.{tenths % 10})"
+  Block {
+    width: (@width * tenths).ceil_div(10),
+    height: (@height * tenths).ceil_div(10),
+    content: "<g transform='{scale}'>{@content}</g>",
+  }
+}
+
 // The viewer picks the font, so a line's width is a generous guess.
 pub fn line(text: Str, size: Int = 14, color: Str = ink, is_bold: Bool = false) -> Block {
   weight = if is_bold { "bold" } else { "normal" }
@@ -43,7 +54,7 @@ pub fn tallest(blocks: [Block]) -> Int { blocks.map(block => block.height).max()
 pub fn rows(blocks: [Block], columns: Int, gap: Int, row_gap: Int) -> Block {
   require columns >= 1
 
-  if blocks.is_empty() { return Block { width: 0, height: 0, content: "" } }
+  if blocks.is_empty() { return nothing() }
   pitch = widest(blocks) + gap
   var drawn = List<Html>(), top = 0
   for row in blocks.chunks(columns) {

@@ -49,6 +49,7 @@ pub data Figure {
   stroke: Color?,
   stroke_width: Int,
   is_bold: Bool,
+  font_size: Int,
 }
 
 pub fn Figure.text(self) -> Text {
@@ -68,14 +69,16 @@ pub fn Figure.is_tint(self) -> Bool {
     and lines.all(line => line.size == 5)
 }
 
-// The figures are in the order that they're painted, starting with the paper.
-pub data Picture { area: Area, figures: List<Figure> }
+// The figures are in the order that they're painted, starting with the paper. `size` is its width
+// and height, as they're written.
+pub data Picture { size: Text, area: Area, figures: List<Figure> }
 
 // An open element, with its own attributes and those that it inherits.
 data Element {
   name: Text = "",
   origin: Point = Point { x: 0, y: 0 },
   quarter_turns: Int = 0,
+  scale_percent: Int = 100,
   attributes: Map<Text, Text> = Map(),
 }
 
@@ -90,6 +93,13 @@ fn numbers(text: Str) -> List<Int> {
   words.map(word => word.to_float()?.to_int() else panic("it's a number"))
 }
 
+fn multiplied(decimal: Str, by: Int) -> Int {
+  number = decimal.to_float() else panic("it's a number")
+  (number * F64(by)).round().to_int() else panic("it isn't huge")
+}
+
+fn Element.scaled(self, length: Int) -> Int { length * @scale_percent / 100 }
+
 fn Element.child(self, tag: html.Tag) -> Element {
   var child = Element { ..self, name: tag.name }
   for (name, value) in tag.attributes {
@@ -99,6 +109,11 @@ fn Element.child(self, tag: html.Tag) -> Element {
 
   if tag.get("transform") is some(transform) {
     (kind, rest) = transform.trim_suffix(")").cut('(')
+    if kind == "scale" {
+      child.scale_percent = multiplied(rest else "", @scale_percent)
+      return child
+    }
+
     match (kind, numbers(rest else "")[..]) {
       ("translate", [x, y]) => child.origin = @on_page(x, y)
       ("rotate", [degrees]) if degrees % 90 == 0 => child.quarter_turns += degrees / 90
@@ -111,7 +126,7 @@ fn Element.child(self, tag: html.Tag) -> Element {
 
 fn Element.on_page(self, x: Int, y: Int) -> Point {
   (east, south) = [(x, y), (-y, x), (-x, -y), (y, -x)][@quarter_turns.floor_mod(4)]
-  Point { x: @origin.x + east, y: @origin.y + south }
+  Point { x: @origin.x + @scaled(east), y: @origin.y + @scaled(south) }
 }
 
 fn Element.text(self, name: Str, default: Str = "") -> Text { @attributes.get(name) else default }
@@ -128,8 +143,9 @@ fn Element.figure(self, form: Form, area: Area) -> Figure {
     area,
     fill: parse_color(@text("fill", "#000000")),
     stroke: parse_color(@text("stroke", "none")),
-    stroke_width: @number("stroke-width", "1"),
+    stroke_width: @scaled(@number("stroke-width", "1")),
     is_bold: @text("font-weight") == "bold",
+    font_size: @scaled(@number("font-size", "16")),
   }
 }
 
@@ -199,20 +215,25 @@ fn Element.words(self, text: Str) -> Figure {
   size = @number("font-size", "16")
   weight = if @text("font-weight") == "bold" { 108 } else { 100 }
   width = text.char_list().sum(char => char_width(char)) * size * weight / 10_000
-  left = @number("x") - if @text("text-anchor") == "middle" { width / 2 } else { 0 }
+  left = @number("x") - match @text("text-anchor") {
+    "middle" => width / 2
+    "end" => width
+    else => 0
+  }
+
   ascent = size * 3 / 4
   descent = if text.bytes.any(byte => "gjpqy,".has(byte)) { size / 4 } else { 0 }
   @figure(:words(text), @area(left, @number("y") - ascent, width, ascent + descent))
 }
 
 pub fn paint(svg: Str) -> Picture {
-  var open: List<Element> = [Element {}], figures = List<Figure>(), area: Area? = none
+  var open: List<Element> = [Element {}], figures = List<Figure>(), root: Element? = none
   for token in html.tokens(svg) {
     parent = open[open.size - 1]
     match token {
       :start(tag) => {
         element = parent.child(tag)
-        if element.name == "svg" { area = element.viewport() }
+        if element.name == "svg" { root = element }
         if element.shape() is some(figure) { figures.push(figure) }
         if not tag.is_self_closing { open.push(element) }
       }
@@ -226,13 +247,27 @@ pub fn paint(svg: Str) -> Picture {
   }
 
   expect open.size == 1
-  Picture { area: area else panic("it's an SVG"), figures }
+  outer = root else panic("it's an SVG")
+  Picture { size: "{outer.text("width")} {outer.text("height")}", area: outer.viewport(), figures }
 }
 
 fn Element.viewport(self) -> Area {
   expect @text("xmlns") == "http://www.w3.org/2000/svg"
-  expect numbers(@text("viewbox")) == [0, 0, @number("width"), @number("height")]
-  @area(0, 0, @number("width"), @number("height"))
+  (width, height) = (@side("width"), @side("height"))
+  expect numbers(@text("viewbox")) == [0, 0, width, height]
+  @area(0, 0, width, height)
+}
+
+// A page that's sized in millimetres has to have this many units in each.
+pub const units_per_mm = 30
+
+fn Element.side(self, name: Str) -> Int {
+  written = @text(name)
+  if written.strip_suffix("mm") is some(length) {
+    multiplied(length, units_per_mm)
+  } else {
+    @number(name)
+  }
 }
 
 test "a figure is moved, turned and colored by the groups around it" {

@@ -1,0 +1,52 @@
+// A page of a book. Lengths are in thirtieths of a millimetre, so a plan that's enlarged 6 times
+// has squares of 6 mm.
+import markup
+import ./layout { Block }
+import ./symbols { ink, placed }
+
+pub const mm = 30
+const margin = 15 * mm
+
+// Text of this size is just over 7 points.
+pub const small_print = 75
+
+pub table Paper | width: Int     | height: Int {
+  a4            | 210 * mm       | 297 * mm
+  letter        | 2159 * mm / 10 | 2794 * mm / 10
+}
+
+pub fn Paper.inner_width(self) -> Int { @width - 2 * margin }
+
+pub fn Paper.inner_height(self) -> Int { @height - 2 * margin }
+
+// Room is scarce on paper, so this guesses a line's width more closely than `layout.line` does.
+pub fn snug_line(text: Str, size: Int, color: Str = ink, is_bold: Bool = false) -> Block {
+  weight = if is_bold { 110 } else { 100 }
+  width = (text.char_list().sum(char => percent_of_size(char)) * size * weight).ceil_div(10_000)
+  Block { ..layout.line(text, size, color, is_bold), width }
+}
+
+// A character's width in Helvetica or Arial, rounded up.
+table percent_of_size(char: Char) -> Int {
+  ' ' or '.' or ':' or 'f' or 'i' or 'l' or 't' => 28
+  'r'                      => 34
+  'm' or 'w' or 'M' or 'W' => 95
+  'A'..='Z'                => 78
+  else                     => 56
+}
+
+pub fn Paper.draw_page(self, number: Int, body: Block) -> Text {
+  require body.width <= @inner_width() and body.height <= @inner_height()
+
+  (x, anchor) = if number % 2 == 0 { (margin, "start") } else { (@width - margin, "end") }
+  page: Html = """
+    <svg xmlns='http://www.w3.org/2000/svg' width='{in_mm(@width)}' height='{in_mm(@height)}' viewBox='0 0 {@width} {@height}' font-family='Helvetica, Arial, sans-serif'>
+    <rect width='{@width}' height='{@height}' fill='#ffffff'/>
+    {placed(margin, margin, body.content)}<text x='{x}' y='{@height - 9 * mm}' font-size='{3 * mm}' text-anchor='{anchor}' fill='{ink}'>{number}</text>
+    </svg>
+
+    """
+  page.xml()
+}
+
+fn in_mm(length: Int) -> Text { "{F64(length) / F64(mm)}mm" }

@@ -71,6 +71,14 @@ pub fn rows(blocks: [Block], columns: Int, gap: Int, row_gap: Int) -> Block {
 
 pub fn stack(blocks: [Block], gap: Int) -> Block { rows(blocks, 1, 0, gap) }
 
+pub fn beside(left: Block, right: Block, gap: Int) -> Block {
+  Block {
+    width: left.width + gap + right.width,
+    height: max(left.height, right.height),
+    content: "{left.content}{placed(left.width + gap, 0, right.content)}",
+  }
+}
+
 // Uses as many columns as fit in the width, and at least one.
 pub fn flow(blocks: [Block], width: Int, gap: Int, row_gap: Int) -> Block {
   rows(blocks, columns_that_fit(blocks, width, gap), gap, row_gap)

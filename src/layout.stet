@@ -16,6 +16,10 @@ pub fn Block.enlarged(self, tenths: Int) -> Block {
   }
 }
 
+pub fn Block.lowered(self, by: Int) -> Block {
+  Block { width: @width, height: @height + by, content: placed(0, by, @content) }
+}
+
 // The viewer picks the font, so a line's width is a generous guess.
 pub fn line(text: Str, size: Int = 14, color: Str = ink, is_bold: Bool = false) -> Block {
   weight = if is_bold { "bold" } else { "normal" }

@@ -5,7 +5,7 @@ import ./maze { Maze }
 import ./outline { Outline }
 import ./picture { Area, Color, Figure, Picture, paint }
 import ./puzzle
-import ./reader { Page, grounds, read_page }
+import ./reader { Page, read_page }
 import ./samples { Order }
 
 fn expect_all_on_paper(picture: Picture) {
@@ -26,7 +26,7 @@ fn expect_all_on_paper(picture: Picture) {
 fn overlap(a: Area, b: Area) -> Bool { a.shares_columns(b) and a.shares_rows(b) }
 
 fn expect_nothing_overlaps(page: Page) {
-  var areas = page.plans.map(plan => grounds(plan)) + page.words.map(words => words.area)
+  var areas = page.grounds + page.words.map(words => words.area)
   for icon in page.icons {
     if page.place_of(icon) is some(place) {
       expect page.area_of(place).encloses(icon.figure.area)
@@ -85,13 +85,16 @@ fn expect_contrast(picture: Picture, page: Page) {
   }
 }
 
+pub fn expect_all_visible(picture: Picture, page: Page) {
+  expect_all_on_paper(picture)
+  expect_nothing_overlaps(page)
+  expect_nothing_is_painted_over(picture)
+  expect_contrast(picture, page)
+}
+
 fn expect_legible(made: Maze, seed: u64) {
   for svg in [puzzle.draw(made, seed), key.draw(made, seed)] {
-    (picture, page) = (paint(svg), read_page(svg))
-    expect_all_on_paper(picture)
-    expect_nothing_overlaps(page)
-    expect_nothing_is_painted_over(picture)
-    expect_contrast(picture, page)
+    expect_all_visible(paint(svg), read_page(svg))
   }
 }
 

@@ -226,8 +226,22 @@ fn Element.words(self, text: Str) -> Figure {
   @figure(:words(text), @area(left, @number("y") - ascent, width, ascent + descent))
 }
 
-pub fn paint(svg: Str) -> Picture {
-  var open: List<Element> = [Element {}], figures = List<Figure>(), root: Element? = none
+// Paints pages from left to right, as if they were on one sheet.
+pub fn paint_side_by_side(svgs: [Text]) -> Picture {
+  var whole = paint(svgs[0])
+  for svg in svgs[1..] {
+    next = paint(svg, left: whole.area.right)
+    whole.area.right = next.area.right
+    whole.figures[0].area = whole.area
+    whole.figures += next.figures[1..]
+  }
+
+  whole
+}
+
+pub fn paint(svg: Str, left: Int = 0) -> Picture {
+  var open: List<Element> = [Element { origin: Point { x: left, y: 0 } }]
+  var figures = List<Figure>(), root: Element? = none
   for token in html.tokens(svg) {
     parent = open[open.size - 1]
     match token {

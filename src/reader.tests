@@ -4,8 +4,6 @@ import ./grid { Place, Square }
 import ./model { Model }
 import ./picture { Area, Color, Figure, Picture, Point, paint }
 
-const pitch = 30
-
 pub type Symbol = entrance | goal | up | down | stop | skip | number
 
 // A symbol, and the lettering that's painted on it.
@@ -19,9 +17,11 @@ pub data Seen { symbol: Symbol, place: Place, label: Text }
 pub data Wing { tint: Color, places: Set<Place> }
 
 pub data Page {
-  plans: List<Area>,                   // Each floor's outer wall, starting with floor 1.
+  pitch: Int,  // The size of a square.
+  grounds: List<Area>,  // Each plan, with any room that it has for the entrance's arrow.
+  plans: List<Area>,  // Each floor's outer wall, starting with floor 1.
   walls: Set<(Place, Place)> = Set(),  // The squares on its two sides, north or west first.
-  icons: List<Icon> = [],              // Whether or not they're on a plan.
+  icons: List<Icon> = [],  // Whether or not they're on a plan.
   lines: List<List<Place>> = [],
   // The square behind each, and the one that it points at.
   arrowheads: Set<(Place, Place)> = Set(),
@@ -52,9 +52,9 @@ fn Figure.symbol(self) -> Symbol {
 }
 
 // A plan is a thick wall, and its name is the first text above it.
-fn find_plans(picture: Picture) -> List<Area> {
+fn find_plans(picture: Picture, pitch: Int) -> List<Area> {
   plans = picture.figures
-    .filter(figure => figure.is_wall() and figure.stroke_width > 2)
+    .filter(figure => figure.is_wall() and figure.stroke_width > pitch / 15)
     .map(wall => wall.area)
   for index, plan in plans {
     name = picture.figures
@@ -71,28 +71,49 @@ fn find_plans(picture: Picture) -> List<Area> {
 }
 
 // A plan, and the row of squares to its south, where the entrance's arrow is.
-pub fn grounds(plan: Area) -> Area { Area { ..plan, bottom: plan.bottom + pitch } }
+fn with_forecourt(plan: Area, pitch: Int) -> Area { Area { ..plan, bottom: plan.bottom + pitch } }
 
 pub fn Page.floor_of(self, area: Area) -> Int? {
-  @plans.find_where(plan => grounds(plan).encloses(area)).map(index => index + 1)
+  @grounds.find_where(grounds => grounds.encloses(area)).map(index => index + 1)
 }
 
 fn Page.place_at(self, point: Point, floor: Int) -> Place {
   plan = @plans[floor - 1]
-  Square { x: (point.x - plan.left).floor_div(pitch), y: (point.y - plan.top).floor_div(pitch) }.on(
-    floor
-  )
+  (east, south) = (point.x - plan.left, point.y - plan.top)
+  Square { x: east.floor_div(@pitch), y: south.floor_div(@pitch) }.on(floor)
 }
 
 pub fn Page.area_of(self, place: Place) -> Area {
-  left = @plans[place.floor - 1].left + place.square.x * pitch
-  top = @plans[place.floor - 1].top + place.square.y * pitch
-  Area { left, top, right: left + pitch, bottom: top + pitch }
+  left = @plans[place.floor - 1].left + place.square.x * @pitch
+  top = @plans[place.floor - 1].top + place.square.y * @pitch
+  Area { left, top, right: left + @pitch, bottom: top + @pitch }
 }
 
 pub fn read_page(svg: Str) -> Page {
   picture = paint(svg)
-  var page = Page { plans: find_plans(picture) }
+  plans = find_plans(picture, 30)
+  read_figures(picture, Page {
+    pitch: 30,
+    plans,
+    grounds: plans.map(plan => with_forecourt(plan, 30)),
+  })
+}
+
+// Reads one page of a book, or two that lie open. A square is as long as any piece of wall.
+pub fn read_open_book(picture: Picture) -> Page {
+  wall = picture.figures.first_where(figure => figure.is_wall()) else panic("there's a plan")
+  :lines(pieces) = wall.form else panic("a wall is made of lines")
+  [from, to] = pieces[0] else panic("a piece of wall is straight")
+  pitch = to.x - from.x + to.y - from.y
+  plans = find_plans(picture, pitch)
+  read_figures(picture, Page {
+    pitch,
+    plans,
+    grounds: [with_forecourt(plans[0], pitch)] + plans[1..],
+  })
+}
+
+fn read_figures(picture: Picture, take page: Page) -> Page {
   for figure in picture.figures[1..] {
     match figure.form {
       :words(_) => page.read_words(figure)
@@ -191,7 +212,7 @@ pub fn Page.entries(self) -> List<(Icon, Figure)> {
     caption = @words
         .filter(
           figure => figure.area.shares_rows(area)
-            and area.right <= figure.area.left < area.right + pitch
+            and area.right <= figure.area.left < area.right + @pitch
         )
         .first()
       else panic("a symbol has a caption")

@@ -136,7 +136,7 @@ fn with_list(named: Block, elevators: [Block], side: ListSide, width: Int) -> Bl
     :below => stack([named, layout.flow(elevators, width, 2 * mm, 0)], 2 * padding)
     :right => {
       list = layout.flow(elevators, width - named.width - padding, 2 * mm, 0)
-      beside(named, stack([layout.nothing(), list], name_of(1).height), padding)
+      beside(named, list.lowered(name_of(1).height), padding)
     }
   }
 }
@@ -163,5 +163,5 @@ pub fn draw_entry(entry: Entry) -> Block {
   content = placed(icon_size / 2, icon_size / 2, entry.icon)
   icon = Block { width: icon_size, height: icon_size + 2, content }.enlarged(icon_square)
   caption = snug_line(entry.caption, small_print, is_bold: entry.is_bold)
-  beside(icon, stack([layout.nothing(), caption], (icon.width - caption.height) / 2), padding)
+  beside(icon, caption.lowered((icon.width - caption.height) / 2), padding)
 }

@@ -1,0 +1,113 @@
+// A puzzle or a key, as it's printed in a book.
+import markup
+import ./building { Building }
+import ./key { Answer }
+import ./layout { Block, beside, line, stack }
+import ./maze { Maze }
+import ./paper { Paper, mm, small_print }
+import ./plan
+import ./puzzle { faint }
+import ./spread { Dimensions, Floor, Matter, Room, Spread, draw_entry }
+import ./symbols { label_shafts }
+
+// A square's size is in tenths of a millimetre.
+pub table Kind | title: Str    | reference: Str   | smallest_square: Int {
+  puzzle       | "Maze"        | "Key on page"    | 60
+  key          | "Key to maze" | "Puzzle on page" | 40
+}
+
+const title_size = 5 * mm
+const text_size = 3 * mm
+const heading_gap = 2 * mm
+
+// It has been fitted to the paper, and only lacks the numbers that depend on the rest of the book.
+pub type Section { kind: Kind, paper: Paper, summary: Block, body: Spread }
+
+// Returns none if two pages can't hold it.
+pub fn Section.fit(kind: Kind, maze: Maze, seed: u64, paper: Paper) -> Section? {
+  (title, matter) = match kind {
+    :puzzle => (puzzle.title_of(maze), puzzle_matter(maze))
+    :key => (key.title_of(maze), key_matter(maze, paper))
+  }
+
+  summary = draw_summary(title, puzzle.grade_and_seed(maze, seed), puzzle.challenge(maze))
+  Section {
+    kind,
+    paper,
+    summary,
+    body: try spread.fit(matter, kind.smallest_square, room_on(paper)),
+  }
+}
+
+// A key's squares may be smaller, so its plans fit wherever the puzzle's do.
+pub fn plans_fit(dimensions: Dimensions, paper: Paper) -> Bool {
+  spread.plans_fit(dimensions, Kind.puzzle.smallest_square, room_on(paper))
+}
+
+pub fn Section.takes_two(self) -> Bool { @body.second is not none }
+
+// `other_page` is where a puzzle's key is, or a key's puzzle.
+pub fn Section.opening(self, maze_number: Int, other_page: Int) -> Block {
+  headline = draw_headline(@kind, maze_number, other_page, @paper)
+  stack([stack([headline, @summary], 0), @body.first], heading_gap)
+}
+
+pub fn Section.facing(self, maze_number: Int, other_page: Int) -> Block {
+  second = @body.second else panic("only a section that takes two pages is given two")
+  stack([draw_headline(@kind, maze_number, other_page, @paper), second], heading_gap)
+}
+
+// A heading is as tall whatever it says.
+fn room_on(paper: Paper) -> Room {
+  height = paper.inner_height() - draw_headline(:puzzle, 1, 1, paper).height - heading_gap
+  Room {
+    width: paper.inner_width(),
+    first_height: height - draw_summary("", "", ["", ""]).height,
+    second_height: height,
+  }
+}
+
+fn draw_headline(kind: Kind, maze_number: Int, other_page: Int, paper: Paper) -> Block {
+  title = line("{kind.title} {maze_number}", title_size, is_bold: true)
+  reference = line("{kind.reference} {other_page}", text_size)
+  gap = paper.inner_width() - title.width - reference.width
+  beside(title, reference.lowered(title_size - text_size), gap)
+}
+
+fn draw_summary(title: Str, grade_and_seed: Str, challenge: [Text; 2]) -> Block {
+  about = beside(line(title, text_size), line(grade_and_seed, text_size, faint), 2 * mm)
+  stack([about, line(challenge[0], text_size), line(challenge[1], text_size)], 0)
+}
+
+fn puzzle_matter(maze: Maze) -> Matter {
+  plans_of(maze.building, label_shafts(maze.building.shafts.all), _ => "")
+}
+
+fn key_matter(maze: Maze, paper: Paper) -> Matter {
+  building = maze.building
+  labels = label_shafts(building.shafts.all)
+  answer = Answer(maze, labels)
+  directions = answer.directions.map(entry => draw_entry(entry))
+  Matter {
+    ..plans_of(building, labels, floor => answer.background(building, floor)),
+    footer: draw_itinerary(directions, paper),
+  }
+}
+
+fn draw_itinerary(directions: [Block], paper: Paper) -> Block {
+  legs = layout.columns(directions, paper.inner_width(), 3 * mm)
+  stack([legs.lowered(2 * mm), line(key.note, small_print, faint)], mm)
+}
+
+fn plans_of(building: Building, labels: [Text], background: fn(Int) -> Html) -> Matter {
+  var floors = List<Floor>()
+  for floor in 1..=building.floors {
+    floors.push(Floor {
+      plan: plan.draw(building, floor, labels, background(floor)),
+      elevators: puzzle.directory(building, floor, labels).map(entry => draw_entry(entry)),
+    })
+  }
+
+  (width, depth) = (building.outline.width, building.outline.depth)
+  Matter { dimensions: Dimensions { floors: building.floors, width, depth }, floors }
+}

@@ -133,3 +133,30 @@ pub fn Building.is_solved_by(self, route: [Place]) -> Bool {
 
   true
 }
+
+// Whether the plans are the same, whatever the order in which they were built.
+pub spec fn Building.looks_like(self, other: Building) -> Bool {
+  @entrance == other.entrance
+    and @goal == other.goal
+    and @floors == other.floors
+    and @outline.squares == other.outline.squares
+    and every shaft in @shafts.all { other.shafts.all.has(shaft) }
+    and every shaft in other.shafts.all { @shafts.all.has(shaft) }
+    and every from: Place {
+      every to: Place { @is_step(from, to) == other.is_step(from, to) }
+    }
+}
+
+pub fn Building.is_like(self, other: Building) -> Bool {
+  claim result == @looks_like(other)
+
+  (@entrance, @goal, @floors) == (other.entrance, other.goal, other.floors)
+    and @outline.squares == other.outline.squares
+    and @has_each_way_of(other)
+    and other.has_each_way_of(self)
+}
+
+fn Building.has_each_way_of(self, other: Building) -> Bool {
+  other.shafts.all.all(shaft => @shafts.all.has(shaft))
+    and other.passages.all(((from, to)) => @is_open(from, to) == other.is_open(from, to))
+}

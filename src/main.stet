@@ -11,9 +11,6 @@ import ./puzzle
 
 const default_side = 12
 
-// A seed that the program picks is short enough to copy from the page.
-const fresh_seeds = 1_000_000
-
 // Makes a maze that's spread over a building's floors, as SVG.
 data Options {
   floors: Floors = 4,      // the building's height
@@ -75,7 +72,7 @@ fn run(options: Options) {
     refuse_printing_into(options.key)
   }
 
-  seed = options.seed else u64(Random.below(fresh_seeds))
+  seed = options.seed else u64(Random.below(maker.fresh_seeds))
   made = maker.make(read_outline(options), options.floors, options.grade, seed)
   io.save_or_print(options.out?.path(), add => add(puzzle.draw(made, seed)))
   if options.key is some(file) {

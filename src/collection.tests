@@ -1,0 +1,63 @@
+import ./building { Building }
+import ./outline { Outline }
+import ./puzzle
+import ./requests { parse }
+import ./samples { at, shaft, sound, with_shaft }
+import ./shafts { Shafts }
+
+test "the mazes go by grade, then floor changes, then line, and each one's seed makes it again" {
+  listed = parse("2 hard 3 l 8 8\n4 easy 3 rectangle 5 5\n4 easy 3 u 6 6", :a4)
+  picks = collect(listed, u64(each(1..4)))
+  expect picks.map(pick => pick.request).sorted() == [0, 0, 1, 1, 1, 1, 2, 2, 2, 2]
+  expect picks
+    .map(pick => (Int(pick.maze.grade), pick.maze.floor_changes, pick.request))
+    .is_sorted()
+  for pick in picks {
+    request = listed[pick.request]
+    expect pick.maze == maker.make(request.outline, request.floors, request.grade, pick.seed)
+  }
+}
+
+test "a building with few mazes never gives two puzzles that look alike, and soon runs out" {
+  picks = collect(parse("60 easy 2 rectangle 4 2", :a4), 1)
+  expect Set.of(picks.map(pick => puzzle.draw(pick.maze, 0))).size == 60
+  expect collect(parse("\n1000 easy 2 rectangle 3 2", :a4), 1) fails NoNewMaze { line: 2 }
+}
+
+test "19 seeds in a row may find no maze or a repeat, but not 20" {
+  request = parse("1 medium 4 rectangle 3 3", :a4)[0]
+  (barren, used, fresh) = (u64(6), u64(0), u64(1))
+  expect maker.make(request.outline, 4, :medium, barren) fails NoMazeFound {}
+  picks = [Pick { request: 0, seed: used, maze: maker.make(request.outline, 4, :medium, used) }]
+
+  misses = each(19, 20)
+  var tries = 0
+  found = find_new_maze(request, picks, () => {
+    tries += 1
+    if tries > misses { fresh } else if tries % 5 == 0 { barren } else { used }
+  }) catch NoNewMaze(_) {
+    expect misses == 20 and tries == 20
+    return
+  }
+
+  expect misses == 19 and found.0 == fresh
+}
+
+test "the order in which a building was built makes no difference to it" {
+  var shafts = Shafts()
+  for each in sound().shafts.all.reversed() { shafts.add(each) }
+  passages = Set.of(sound().passages.keys().reversed().map(((from, to)) => (to, from)))
+  expect sound().is_like(Building { ..sound(), shafts, passages })
+}
+
+test "a wall, a shaft, the entrance, the goal, the height or the outline does" {
+  other = each(
+    Building { ..sound(), passages: sound().passages.union(Set.of([(at(1, 3), at(1, 4))])) },
+    with_shaft(sound(), shaft(5, [1, 2])),
+    Building { ..sound(), entrance: at(1, 2) },
+    Building { ..sound(), goal: at(1, 5) },
+    Building { ..sound(), floors: 4 },
+    Building { ..sound(), outline: Outline.parse("########") },
+  )
+  expect not sound().is_like(other) and not other.is_like(sound())
+}

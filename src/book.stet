@@ -1,0 +1,88 @@
+// A whole book: how to play, then the puzzles, and then the keys.
+import ./collection { Pick }
+import ./layout { Block, line, stack }
+import ./paging { Paging, Span }
+import ./paper { Paper }
+import ./puzzle
+import ./requests { ListError, Request }
+import ./section { Kind, Section }
+
+// Maze N is `picks[N - 1]`. The sections are their puzzles, and then their keys.
+pub type Book {
+  paper: Paper,
+  pub readonly picks: List<Pick>,
+  sections: List<Section>,
+  paging: Paging,
+}
+
+pub fn Book.new(requests: [Request], paper: Paper, seed: u64) -> Book {
+  picks = collection.collect(requests, seed)
+  sections = fit_all(:puzzle, picks, requests, paper) + fit_all(:key, picks, requests, paper)
+  paging = Paging(sections.map(section => section.takes_two()))
+  Book { paper, picks, sections, paging }
+}
+
+fn fit_all(kind: Kind, picks: [Pick], requests: [Request], paper: Paper) -> List<Section> {
+  var sections = List<Section>()
+  for pick in picks {
+    fitted = Section.fit(kind, pick.maze, pick.seed, paper)
+      else fail ListError.at(requests[pick.request].line, :too_large)
+    sections.push(fitted)
+  }
+
+  sections
+}
+
+pub fn Book.page_count(self) -> Int { @paging.pages.size }
+
+pub fn Book.draw_page(self, number: Int) -> Text {
+  require 1 <= number <= @page_count()
+
+  body = match @paging.pages[number - 1] {
+    :instructions => how_to_play()
+    :blank => layout.nothing()
+    :opening(section) => @sections[section].opening(@maze_number(section), @other_page(section))
+    :facing(section) => @sections[section].facing(@maze_number(section), @other_page(section))
+  }
+
+  @paper.draw_page(number, body)
+}
+
+fn Book.maze_number(self, section: Int) -> Int { min(section, @partner(section)) + 1 }
+
+// A puzzle's key, or a key's puzzle.
+fn Book.partner(self, section: Int) -> Int {
+  if section < @picks.size { section + @picks.size } else { section - @picks.size }
+}
+
+fn Book.other_page(self, section: Int) -> Int { @paging.spans[@partner(section)].first }
+
+pub fn Book.contents(self) -> Text {
+  var contents = ""
+  for index, pick in @picks {
+    about = "{pick.maze.grade.name}, {pick.maze.building.floors} floors"
+    (puzzle_pages, key_pages) = (@paging.spans[index], @paging.spans[@partner(index)])
+    contents.add(
+      "Maze {index + 1}: {about}, puzzle {puzzle_pages.text()}, key {key_pages.text()}\n"
+    )
+  }
+
+  "{contents}{@page_count()} pages\n"
+}
+
+const instructions: List<Text> = [
+  "Each maze is a building, with a plan for each floor. North is up.",
+  "Go in at the arrow on floor 1, and find your way to the star.",
+  "Walls divide a floor into wings, which only stairs and elevators join.",
+  "To take one, find its letter on the plan of a floor that it goes to.",
+  "Elevators skip floors. The list by each plan says where they stop.",
+  "You'll have to leave the star's floor and come back to it.",
+  "Try to get there in as few floor changes as the best route.",
+  "The keys are at the back. Follow their numbers from plan to plan.",
+]
+
+fn how_to_play() -> Block {
+  words = stack(instructions.map(sentence => line(sentence, 16)), 6)
+  title = line("How to play", 30, is_bold: true)
+  stack([title, words, puzzle.legend(has_elevators: true, width: words.width)], 28).enlarged(80)
+}

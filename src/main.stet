@@ -1,43 +1,71 @@
 // floormaze [OPTIONS]
 //
 // Makes a maze on several floors, and prints or saves it as SVG, with a key if one is asked for.
+// With --book, it saves the pages of a whole book of them.
 import cli
 import io
+import ./book { Book }
+import ./collection { NoNewMaze }
 import ./key
 import ./maker { Floors, NoMazeFound }
 import ./maze { Grade }
 import ./outline { Length, Outline, OutlineError, Shape }
+import ./paper { Paper }
 import ./puzzle
+import ./requests { ListError }
 
+const default_floors = 4
+const default_grade = Grade.medium
 const default_side = 12
 
 // Makes a maze that's spread over a building's floors, as SVG.
 data Options {
-  floors: Floors = 4,      // the building's height
-  shape: Shape?,           // its outline, a rectangle by default
-  width: Length?,          // squares from west to east (12 by default)
-  depth: Length?,          // squares from north to south (12 by default)
-  outline: cli.File?,      // an outline of your own, drawn with a # for each square
-  grade: Grade = :medium,  // leave the goal's floor and come back 1, 2, 3 or 4 times
-  seed: u64?,              // makes the same maze again (a new one by default)
-  out: cli.File?,          // where to save the puzzle, in place of printing it
-  key: cli.File?,          // where to save the answer key
+  floors: Floors?,  // the building's height (4 by default)
+  shape: Shape?,  // its outline, a rectangle by default
+  width: Length?,  // squares from west to east (12 by default)
+  depth: Length?,  // squares from north to south (12 by default)
+  outline: cli.File?,  // an outline of your own, drawn with a # for each square
+  grade: Grade?,  // leave the goal's floor and come back 1, 2, 3 or 4 times (medium by default)
+  seed: u64?,  // makes the same maze again (a new one by default)
+  out: cli.File?,  // where to save the puzzle, in place of printing it
+  key: cli.File?,  // where to save the answer key
+  book: cli.File?,  // a list of mazes for a book, with lines like 3 hard 4 courtyard 12 12
+  pages: cli.File?,  // an empty or new folder for the book's pages
+  paper: Paper?,  // the book's paper, a4 by default
 }
   where outline is none or (shape is none and width is none and depth is none),
-    "--outline takes the place of --shape, --width and --depth"
+    "--outline takes the place of --shape, --width and --depth",
+    (book is none) == (pages is none), "--book and --pages need each other",
+    paper is none or book is not none, "--paper needs --book and --pages",
+    book is none
+      or (floors is none
+        and shape is none
+        and width is none
+        and depth is none
+        and outline is none
+        and grade is none
+        and out is none
+        and key is none), "--book goes only with --pages, --paper and --seed"
 
-Options is cli.Cli { shape as "--shape", grade as "--grade", out as "-o --out" }
-
-table SameFile | message: LogLine {
-  named_twice  | "two options name the same file"
-  printed_into | "standard output is the same file as --outline or --key"
+Options is cli.Cli {
+  shape as "--shape", grade as "--grade", out as "-o --out", paper as "--paper"
 }
+
+table SameFile      | message: LogLine {
+  named_twice       | "two options name the same file"
+  printed_into      | "standard output is the same file as --outline or --key"
+  list_printed_into | "standard output is the same file as --book"
+}
+
+type FolderInUse {}
 
 fn read_outline(options: Options) -> Outline {
   if options.outline is some(file) { return Outline.parse(io.read_text(file.path())) }
   shape = options.shape else Shape.rectangle
   Outline.of_shape(shape, options.width else default_side, options.depth else default_side)
 }
+
+fn choose_seed(options: Options) -> u64 { options.seed else u64(Random.below(maker.fresh_seeds)) }
 
 fn refuse_same_file(first: cli.File?, second: cli.File?) {
   (some(a), some(b)) = (first, second) else return
@@ -46,18 +74,19 @@ fn refuse_same_file(first: cli.File?, second: cli.File?) {
 
 // Only a regular file can be spoiled. A terminal, say, may both give the outline and show the
 // puzzle.
-fn refuse_printing_into(option: cli.File?) {
+fn refuse_printing_into(option: cli.File?, refusal: SameFile = :printed_into) {
   file = option else return
   if io.stat(file.path())?.kind == :file and io.is_same_file(file.path(), "/dev/stdout") {
-    fail SameFile.printed_into
+    fail refusal
   }
 }
 
-fn run(options: Options) {
+fn make_single(options: Options) {
   // The puzzle is of the maze that the options ask for, and the key is of that same maze.
   claim before puzzle.draw(drawn, _) {
-    drawn.grade == options.grade
-      and any read_outline(_) returned outline { drawn.building.has_form(outline, options.floors) }
+    drawn.grade == (options.grade else Grade.medium) and any read_outline(_) returned outline {
+      drawn.building.has_form(outline, options.floors else 4)
+    }
   }
 
   claim before key.draw(keyed, _) {
@@ -72,8 +101,9 @@ fn run(options: Options) {
     refuse_printing_into(options.key)
   }
 
-  seed = options.seed else u64(Random.below(maker.fresh_seeds))
-  made = maker.make(read_outline(options), options.floors, options.grade, seed)
+  seed = choose_seed(options)
+  (floors, grade) = (options.floors else default_floors, options.grade else default_grade)
+  made = maker.make(read_outline(options), floors, grade, seed)
   io.save_or_print(options.out?.path(), add => add(puzzle.draw(made, seed)))
   if options.key is some(file) {
     // Two spellings of a new file's name can only be told to be the same once it exists.
@@ -86,14 +116,59 @@ fn run(options: Options) {
   )
 }
 
+fn make_book(list: Path, folder: Path, paper: Paper, seed: u64) {
+  // A byte that isn't UTF-8 is a stray symbol like any other.
+  listed = requests.parse(io.read(list).utf8_lossy(), paper)
+  names = io.list_names(folder) catch io.Error { reason: :missing, .. } { [] }
+  if not names.is_empty() { fail FolderInUse {} }
+
+  io.print_error("book seed {seed}")
+  made = Book(listed, paper, seed)
+  save_pages(made, folder)
+  io.write_stdout(made.contents())
+}
+
+fn page_path(folder: Path, number: Int) -> Path { "{folder}/page-{number.zero_pad(3)}.svg" }
+
+fn save_pages(made: Book, folder: Path) {
+  io.make_folders(folder)
+  for number in 1..=made.page_count() {
+    io.save_new(page_path(folder, number), made.draw_page(number)) catch error {
+      // Part of a book has references that lead nowhere. The first error is the one to report.
+      for saved in 1..number {
+        io.remove(page_path(folder, saved)) catch _ {}
+      }
+
+      // Another run may have taken the folder while the mazes were being made.
+      if error.reason is :exists { fail FolderInUse {} }
+      fail error
+    }
+  }
+}
+
+fn run(options: Options) {
+  if options.book is some(list) and options.pages is some(folder) {
+    refuse_printing_into(options.book, :list_printed_into)
+    make_book(list.path(), folder.path(), options.paper else Paper.a4, choose_seed(options))
+  } else {
+    make_single(options)
+  }
+}
+
 fn main() -> u8 {
   options = cli.read<Options>("floormaze") catch e { return cli.report(e) }
   run(options) catch failure {
     return match failure {
       NoMazeFound(_) => io.report(
         1,
-        "floormaze: found no {options.grade} maze in {maker.max_drafts} tries. Try a roomier outline or an easier grade",
+        "floormaze: found no {options.grade else default_grade} maze in {maker.max_drafts} tries. Try a roomier outline or an easier grade",
       )
+      NoNewMaze(e) => io.report(
+        1,
+        "floormaze: line {e.line}: {collection.max_misses} seeds in a row found no new maze. Try a roomier outline, an easier grade or a lower count",
+      )
+      ListError(e) => io.report(2, "floormaze: {e}")
+      FolderInUse(_) => io.report(2, "floormaze: the folder for --pages isn't empty")
       OutlineError(e) => io.report(2, "floormaze: {e}")
       SameFile(e) => io.report(2, "floormaze: {e.message}")
       io.Error(e) => io.report(3, "floormaze: {e}")

@@ -1,5 +1,7 @@
 // These tests run the real main on a simulated machine.
-import server/scenarios { CommandResult, read_file, run_command }
+import server/scenarios {
+  CommandResult, check_concurrent, main_host, read_file, run_command, write_file,
+}
 
 const drawing = "#####\n#####\n########\n########\n########\n"
 
@@ -120,5 +122,107 @@ test "it refuses a size that's too small for the shape" with scenarios {
     expect run_command("--shape u --width 2 --depth 30 --grade easy --seed 1 -o maze.svg")
       == refusal(2, "--shape u has to be at least 3 squares wide and 2 deep")
     expect read_file("maze.svg") is none
+  })
+}
+
+const book_command = "--book list --pages book"
+const short_list = "2 easy 2 rectangle 4 4\n"
+
+fn with_list(list: Str, scene: fn()) {
+  scenarios.run(main, autostart: false, files: [("list", list)], scene)
+}
+
+fn saved_pages(folder: Str) -> List<Text> {
+  var pages = List<Text>()
+  while read_file("{folder}/page-{(pages.size + 1).zero_pad(3)}.svg") is some(svg) {
+    pages.push(svg)
+  }
+
+  pages
+}
+
+test "it saves each page of the book on the paper that's asked for, and prints the contents"
+    with scenarios {
+  (option, paper) =
+    each(("", Paper.a4), (" --paper a4", Paper.a4), (" --paper letter", Paper.letter))
+  made = Book(requests.parse(short_list, paper), paper, 5)
+  with_list(short_list, () => {
+    expect run_command("{book_command} --seed 5{option}")
+      == CommandResult { stdout: made.contents(), stderr: "book seed 5\n" }
+    expect saved_pages("book") == List.filled_by(5, index => made.draw_page(index + 1))
+  })
+}
+
+test "the seed that it reports makes the same book again, and another doesn't" with scenarios {
+  with_list(short_list, () => {
+    seed = run_command(book_command).stderr.trim().trim_prefix("book seed ")
+    expect run_command("--book list --pages again --seed {seed}").exit_code == 0
+    expect run_command("--book list --pages other --seed 1{seed}").exit_code == 0
+    expect saved_pages("again") == saved_pages("book")
+      and saved_pages("other") != saved_pages("book")
+  })
+}
+
+test "the book's options need each other, and mix with no old one but the seed" with scenarios {
+  old_options = [
+    "--floors 4", "--shape l", "--width 9", "--depth 9", "--outline list", "--grade medium", "-o x",
+    "--key x",
+  ]
+  partial: List<Text> = [
+    "--book list",
+    "--pages book",
+    "--paper a4",
+    "--book list --paper a4",
+    "--pages book --paper a4",
+  ]
+  with_list(short_list, () => {
+    for arguments in partial + old_options.map(option => "{book_command} {option}") {
+      result = run_command(arguments)
+      expect result.exit_code == 2 and result.stdout == "" and result.stderr.contains("--book")
+    }
+
+    expect run_command("{book_command} --paper a5").exit_code == 2
+    expect saved_pages("book") == []
+  })
+}
+
+test "a folder with anything in it is left alone" with scenarios {
+  with_list(short_list, () => {
+    expect run_command("{book_command} --seed 1").exit_code == 0
+    before = saved_pages("book")
+    write_file("list", "1 easy 2 rectangle 8 8\n")
+    expect run_command("{book_command} --seed 1")
+      == refusal(2, "the folder for --pages isn't empty")
+    expect saved_pages("book") == before
+  })
+}
+
+test "two runs can't mix their pages in one folder" with scenarios {
+  set_time_limit(120s)
+  with_list("1 easy 2 rectangle 3 3", () => {
+    check_concurrent("{book_command} --seed 1", "{book_command} --seed 2")
+  })
+}
+
+test "a list that's empty, missing or not text is refused" with scenarios {
+  with_list("\n", () => {
+    expect run_command(book_command) == refusal(2, "the list has no mazes")
+    expect run_command("--book x --pages book") == refusal(3, "\"x\": no such file or folder")
+    write_file("list", concat(["1 easy 2 outline\n##", [0xb7]]))
+    expect run_command(book_command) == refusal(
+      2,
+      "line 2: a drawing may have only #, periods and spaces, and ends at a blank line",
+    )
+  })
+}
+
+test "a disk that fills up leaves no part of a book" with scenarios {
+  first_page = Book(requests.parse(short_list, :a4), :a4, 1).draw_page(1)
+  with_list(short_list, () => {
+    main_host().edit_disk(disk => { disk.free_bytes = 3 * first_page.size })
+    result = run_command("{book_command} --seed 1")
+    expect result.exit_code == 3 and result.stdout == ""
+    expect result.stderr.contains("page-") and not result.stderr.contains("page-001")
+    expect [1, 2, 3, 4, 5].all(number => read_file("book/page-00{number}.svg") is none)
   })
 }

@@ -226,3 +226,103 @@ test "a disk that fills up leaves no part of a book" with scenarios {
     expect [1, 2, 3, 4, 5].all(number => read_file("book/page-00{number}.svg") is none)
   })
 }
+
+fn expect_contents(list: Str, options: Str, contents: Str) {
+  with_list(list, () => {
+    result = run_command("{book_command} {options}")
+    expect result.exit_code == 0 and result.stdout == "{contents}\n"
+    expect contents.ends_with("\n{saved_pages("book").size} pages")
+  })
+}
+
+fn expect_no_book(list: Str, exit_code: u8, line: Int) {
+  with_list(list, () => {
+    result = run_command("{book_command} --seed 1")
+    expect result.exit_code == exit_code and result.stderr.contains("line {line}:")
+    expect result.stdout == "" and saved_pages("book") == []
+  })
+}
+
+test "easy mazes come first, and four floors of 12 by 12 take one page" with scenarios {
+  list = "2 fiendish 4 rectangle 12 12\n\n3 easy 3 l 10 10\n"
+  expect_contents(
+    list,
+    "--seed 1",
+    """
+      Maze 1: easy, 3 floors, puzzle 2, key 7
+      Maze 2: easy, 3 floors, puzzle 3, key 8
+      Maze 3: easy, 3 floors, puzzle 4, key 9
+      Maze 4: fiendish, 4 floors, puzzle 5, key 10
+      Maze 5: fiendish, 4 floors, puzzle 6, key 11
+      11 pages
+      """,
+  )
+}
+
+test "a blank page goes before two that wouldn't face each other" with scenarios {
+  list = "1 hard 3 u 9 9\n2 medium 4 rectangle 20 12\n1 easy 2 rectangle 8 8\n"
+  expect_contents(
+    list,
+    "--seed 2",
+    """
+      Maze 1: easy, 2 floors, puzzle 2, key 9
+      Maze 2: medium, 4 floors, puzzle 4-5, key 10
+      Maze 3: medium, 4 floors, puzzle 6-7, key 11
+      Maze 4: hard, 3 floors, puzzle 8, key 12
+      12 pages
+      """,
+  )
+}
+
+test "a book on letter paper has a drawn outline among its shapes" with scenarios {
+  list = "1 easy 5 rectangle 8 8\n1 easy 2 outline\n..######\n..######\n##########\n##########\n#####\n#####\n\n1 medium 3 courtyard 9 9\n"
+  expect_contents(
+    list,
+    "--seed 3 --paper letter",
+    """
+      Maze 1: easy, 2 floors, puzzle 2, key 5
+      Maze 2: easy, 5 floors, puzzle 3, key 6
+      Maze 3: medium, 3 floors, puzzle 4, key 7
+      7 pages
+      """,
+  )
+}
+
+test "a cramped building gets all of its mazes, though some seeds find none" with scenarios {
+  list = "8 medium 4 rectangle 3 3\n"
+  expect_contents(
+    list,
+    "--seed 4",
+    """
+      Maze 1: medium, 4 floors, puzzle 2, key 10
+      Maze 2: medium, 4 floors, puzzle 3, key 11
+      Maze 3: medium, 4 floors, puzzle 4, key 12
+      Maze 4: medium, 4 floors, puzzle 5, key 13
+      Maze 5: medium, 4 floors, puzzle 6, key 14
+      Maze 6: medium, 4 floors, puzzle 7, key 15
+      Maze 7: medium, 4 floors, puzzle 8, key 16
+      Maze 8: medium, 4 floors, puzzle 9, key 17
+      17 pages
+      """,
+  )
+}
+
+test "a line that gets no maze is named" with scenarios {
+  expect_no_book("2 easy 3 rectangle 8 8\n1 fiendish 2 rectangle 2 2\n", exit_code: 1, line: 2)
+}
+
+test "so is one whose plans are too large" with scenarios {
+  expect_no_book("1 easy 3 rectangle 8 8\n\n1 easy 4 rectangle 120 12\n", exit_code: 2, line: 3)
+}
+
+test "a stray symbol is found before any maze is tried" with scenarios {
+  expect_no_book(
+    "1 fiendish 2 rectangle 2 2\n1 easy 3 outline\n######\n###x##\n######\n",
+    exit_code: 2,
+    line: 4,
+  )
+}
+
+test "so are plans that are too large" with scenarios {
+  expect_no_book("1 fiendish 2 rectangle 2 2\n1 easy 13 rectangle 12 12\n", exit_code: 2, line: 2)
+}

@@ -1,5 +1,5 @@
 // A whole book: how to play, then the puzzles, and then the keys.
-import ./collection { Pick }
+import ./collection { Pick, are_all_different, are_as_listed, are_in_order }
 import ./layout { Block, line, stack }
 import ./paging { Paging, Span }
 import ./paper { Paper }
@@ -14,8 +14,32 @@ pub type Book {
   sections: List<Section>,
   paging: Paging,
 }
+  claim @sections.size == 2 * @picks.size and @paging.spans.size == @sections.size
+  claim every index, pick in @picks {
+    @sections[index].shows(:puzzle, pick.maze, pick.seed)
+      and @sections[@picks.size + index].shows(:key, pick.maze, pick.seed)
+  }
+  // A section has as many pages as it takes.
+  claim every index, span in @paging.spans {
+    (span.last > span.first) == @sections[index].takes_two()
+  }
+
+// The page that a puzzle refers to opens the key with the same number and the same maze, and the
+// other way around.
+pub proof fn references_lead_to_the_same_maze(book: Book, section: Int) {
+  require 0 <= section < book.sections.size
+  claim book.paging.pages[book.other_page(section) - 1] is :opening(other)
+    and book.maze_number(other) == book.maze_number(section)
+    and book.sections[other].is_other_half_of(book.sections[section])
+}
 
 pub fn Book.new(requests: [Request], paper: Paper, seed: u64) -> Book {
+  claim if succeeds {
+    are_as_listed(result.picks, requests)
+      and are_all_different(result.picks)
+      and are_in_order(result.picks)
+  }
+
   picks = collection.collect(requests, seed)
   sections = fit_all(:puzzle, picks, requests, paper) + fit_all(:key, picks, requests, paper)
   paging = Paging(sections.map(section => section.takes_two()))
@@ -23,6 +47,11 @@ pub fn Book.new(requests: [Request], paper: Paper, seed: u64) -> Book {
 }
 
 fn fit_all(kind: Kind, picks: [Pick], requests: [Request], paper: Paper) -> List<Section> {
+  claim if succeeds {
+    result.size == picks.size
+      and every index, pick in picks { result[index].shows(kind, pick.maze, pick.seed) }
+  }
+
   var sections = List<Section>()
   for pick in picks {
     fitted = Section.fit(kind, pick.maze, pick.seed, paper)

@@ -18,19 +18,52 @@ pub fn collect(requests: [Request], book_seed: u64) -> List<Pick> {
 
   claim if succeeds { are_in_order(result) }
 
+  var picks = make_all(requests, book_seed)
+  spec unsorted = picks
+  picks.sort_by(pick => (pick.maze.grade.detours, pick.maze.floor_changes, pick.request))
+  proof permutation_all_pairs(
+    picks,
+    unsorted,
+    (a, b) => not a.maze.building.looks_like(b.maze.building),
+  )
+  picks
+}
+
+fn make_all(requests: [Request], book_seed: u64) -> List<Pick> {
+  claim if succeeds {
+    are_as_listed(result, requests) and are_all_different(result)
+  }
+
   var picks = List<Pick>(), rng = random.new(book_seed)
   for index, request in requests {
-    for _ in 0..request.count {
+    invariant is_partly_made(picks, requests, index, 0)
+
+    for done in 0..request.count {
+      invariant is_partly_made(picks, requests, index, done)
+
       (seed, maze) = find_new_maze(request, picks, () => u64(rng.below(maker.fresh_seeds)))
       picks.push(Pick { request: index, seed, maze })
     }
   }
 
-  picks.sort_by(pick => (pick.maze.grade.detours, pick.maze.floor_changes, pick.request))
   picks
 }
 
+spec fn is_partly_made(picks: [Pick], requests: [Request], current: Int, done: Int) -> Bool {
+  are_all_different(picks)
+    and every pick in picks { fulfills(pick, requests) }
+    and every index, request in requests {
+      picks.count(pick => pick.request == index)
+        == if index < current { request.count } else if index == current { done } else { 0 }
+    }
+}
+
 fn find_new_maze(request: Request, picks: [Pick], next_seed: fn() -> u64) -> (u64, Maze) {
+  claim if succeeds {
+    is_asked_for(result.1, request)
+      and every pick in picks { not pick.maze.building.looks_like(result.1.building) }
+  }
+
   for _ in 0..max_misses {
     seed = next_seed()
     made = maker.make(request.outline, request.floors, request.grade, seed) catch NoMazeFound(_) {
@@ -46,12 +79,14 @@ fn find_new_maze(request: Request, picks: [Pick], next_seed: fn() -> u64) -> (u6
 // Each line has just its count of mazes, of its grade, height and outline, and there are no others.
 pub spec fn are_as_listed(picks: [Pick], requests: [Request]) -> Bool {
   every index, request in requests { picks.count(pick => pick.request == index) == request.count }
-    and every pick in picks {
-      0 <= pick.request < requests.size and fulfills(pick.maze, requests[pick.request])
-    }
+    and every pick in picks { fulfills(pick, requests) }
 }
 
-spec fn fulfills(maze: Maze, request: Request) -> Bool {
+spec fn fulfills(pick: Pick, requests: [Request]) -> Bool {
+  0 <= pick.request < requests.size and is_asked_for(pick.maze, requests[pick.request])
+}
+
+spec fn is_asked_for(maze: Maze, request: Request) -> Bool {
   maze.grade == request.grade and maze.building.has_form(request.outline, request.floors)
 }
 

@@ -117,6 +117,11 @@ fn make_single(options: Options) {
 }
 
 fn make_book(list: Path, folder: Path, paper: Paper, seed: u64) {
+  // Nothing is saved until the whole book is made, or printed until all of it is saved.
+  claim before save_pages(_, _) { book.Book.new returned _ }
+  claim before io.write_stdout(_) { save_pages returned _ }
+  claim never uses files except [files.read, save_pages]
+
   // A byte that isn't UTF-8 is a stray symbol like any other.
   listed = requests.parse(io.read(list).utf8_lossy(), paper)
   names = io.list_names(folder) catch io.Error { reason: :missing, .. } { [] }

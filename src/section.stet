@@ -21,10 +21,27 @@ const text_size = 3 * mm
 const heading_gap = 2 * mm
 
 // It has been fitted to the paper, and only lacks the numbers that depend on the rest of the book.
-pub type Section { kind: Kind, paper: Paper, summary: Block, body: Spread }
+pub type Section {
+  kind: Kind,
+  maze: ProofOnly<Maze>,
+  seed: ProofOnly<u64>,
+  paper: Paper,
+  summary: Block,
+  body: Spread,
+}
+
+pub spec fn Section.shows(self, kind: Kind, maze: Maze, seed: u64) -> Bool {
+  @kind == kind and identical(@maze, maze) and @seed == seed
+}
+
+pub spec fn Section.is_other_half_of(self, other: Section) -> Bool {
+  @kind != other.kind and identical(@maze, other.maze) and @seed == other.seed
+}
 
 // Returns none if two pages can't hold it.
 pub fn Section.fit(kind: Kind, maze: Maze, seed: u64, paper: Paper) -> Section? {
+  claim if result is some(section) { section.shows(kind, maze, seed) }
+
   (title, matter) = match kind {
     :puzzle => (puzzle.title_of(maze), puzzle_matter(maze))
     :key => (key.title_of(maze), key_matter(maze, paper))
@@ -33,6 +50,8 @@ pub fn Section.fit(kind: Kind, maze: Maze, seed: u64, paper: Paper) -> Section? 
   summary = draw_summary(title, puzzle.grade_and_seed(maze, seed), puzzle.challenge(maze))
   Section {
     kind,
+    maze: proof_only(maze),
+    seed: proof_only(seed),
     paper,
     summary,
     body: try spread.fit(matter, kind.smallest_square, room_on(paper)),

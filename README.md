@@ -1,5 +1,5 @@
 # floormaze
-Makes a maze that's spread over the floor plans of a building, as SVG. Each floor is divided into sealed wings, which are joined only by stairs, and by elevators that skip floors. Getting to the goal's floor isn't enough: you have to leave it and come back. The key tints the wings, and numbers each leg of the best route across the plans.
+Makes a maze that's spread over the floor plans of a building, as SVG. Each floor is divided into sealed wings, which are joined only by stairs, and by elevators that skip floors. Getting to the goal's floor isn't enough: you have to leave it and come back. The key tints the wings, and numbers each leg of the best route across the plans. It can also make a whole book of them, ready to print.
 
 ## Running it
 `stet build` writes the program to tmp/main.
@@ -27,6 +27,24 @@ One floor change is a flight of stairs, or an elevator ride of any length.
 
 It exits with 1 if it finds no maze, 2 for a wrong option or outline, and 3 if a file can't be read or written. Any shape of 8 by 8 has room for every grade. In a smaller or narrower outline, it may find no maze even though there is one, and another seed may do better. Only memory limits the size: a million squares take about 500 MB and 20 seconds, or up to a minute if they're on thousands of floors.
 
+## Making a book
+    tmp/main --book list.txt --pages book --paper letter --seed 7
+
+Each line of the list gives a count, a grade, floors, a shape, a width and a depth. Or it ends in `outline`, and a drawing follows, up to a blank line or the end.
+
+    3 hard 4 courtyard 12 12
+    2 easy 3 outline
+    ..######
+    ##########
+    ##########
+    #####
+
+This saves book/page-001.svg and so on, and prints the contents. The folder has to be empty or missing. `--paper` is `a4` by default. Of the options above, only `--seed` goes with these. The book's seed goes to standard error, and with the same list and paper, it makes the same book again.
+
+Page 1 says how to play. The puzzles follow, by grade, then by floor changes, then in the list's order, and then come their keys. Each shows a seed that makes the same maze in a single run, with its line's options. Each takes one page, or else two that face each other, with squares of 6 to 10 mm, or from 4 mm in a key. Four floors of 12 by 12 take one page of A4, and ten take two.
+
+It exits with 1 if 20 seeds in a row find no new maze for a line, and with 2 for a wrong option, a bad list, a maze that's too large for two pages or a folder that isn't empty. Nothing is saved then. A file error exits with 3. A book of 3,000 mazes of the default size takes about 500 MB and 25 seconds.
+
 ## What's proved
 The proofs are about the maze that's handed to the drawing code, and stop there. They don't cover the SVG, or say that a maze is ever found.
 - The maze has the height, the grade and the outline that were asked for, and the key is drawn from the same maze as the puzzle. Turning a shape or a drawing into that outline is only tested.
@@ -34,6 +52,13 @@ The proofs are about the maze that's handed to the drawing code, and stop there.
 - The search is exact. It takes every legal move and no others, and each count that it gives is the least that any route achieves.
 - No two stairs or elevators share a square on any floor, even one that they skip. Each has just one square for all of its floors, by its type.
 - The key's legs, end to end, are its whole route. Each is on one floor, and there's one more of them than the route has floor changes.
+
+A book's mazes have the same proofs and checks as any others. These are proved too, and also stop short of the SVG.
+- Each line gets just its count of mazes, with its grade, height and outline, and there are no others. Reading the list is only tested.
+- No two mazes have the same walls, stairs, elevators, entrance and goal, and they're in the order given above.
+- A puzzle or a key is given one page, or an even one and the next, and no other. A page is only skipped where two wouldn't face each other.
+- The page that's worked out for a puzzle's reference opens the key with the same number and the same maze, and the other way around. Printing those numbers, on the pages and in the contents, is only tested.
+- Nothing is saved until every maze has been made and fitted to its pages, and the contents aren't printed until the pages are saved.
 
 ## What's checked on every run
 Buildings are drafted at random, and the drafting isn't proved to keep these rules. A building is rejected unless it keeps the first three. Those checks are proved both ways: they pass no building that breaks a rule, and reject none that keeps them all.
@@ -45,6 +70,8 @@ Only a bug could break the other two, and the program would stop before it saved
 - The key's route goes from the entrance to the goal by open passages and real stops, in just the stated number of floor changes. The check itself is proved.
 - Every passage and shaft is inside the building, and so are the entrance and the goal, which aren't in a shaft. The entrance is in the south wall of floor 1, and no passage leads into an elevator on a floor that it skips. From that, it's proved that no route goes outdoors or into such an elevator.
 
+In a book, a layout is only used if its measured size is within the margins. Text is measured as it would be in Helvetica or Arial.
+
 ## What's only tested
 - The drawing. Tests work out what the SVG paints and where, tell its symbols apart by their shapes, and solve what it shows by trying every route. They compare that with the page's words and legend, and with the key's lines, numbers, arrowheads, tints and list.
 - That nothing on a page is cut off, overlaps something else or is too faint to see. The tests use no real viewer, and estimate the size of text as it would be in Helvetica or Arial.
@@ -52,6 +79,9 @@ Only a bug could break the other two, and the program would stop before it saved
 - That a maze is found for a shape of 8 by 8 or more, and is the longest of the first three.
 - That there's only one best route, that it has exactly as many detours as the grade says, and that it takes both a stair and an elevator if there are three floors or more.
 - Reading the options, and saving the puzzle and the key, each to its own file.
+- That a book's puzzles and keys show and say all that a single run's do, apart from the legend, and that the seed on each makes its maze.
+- The size of a book's pages, margins, squares and text, and that a plan stays with its name and its list. That a second page is only used when it's needed is tested on a few sizes.
+- Passing over seeds, and the rules about a book's folder, including a full disk and two runs at once.
 
 ## The code
 | In src/ | Job |
@@ -60,5 +90,8 @@ Only a bug could break the other two, and the program would stop before it saved
 | wings, draft, links, maker | Proposing buildings at random |
 | search, maze | Judging a building, with the proofs |
 | symbols, plan, layout, puzzle, key | Drawing |
+| requests, collection | Reading a book's list, and making its mazes |
+| paper, spread, section | Fitting a puzzle or a key on one page or two |
+| paging, book | Numbering the pages, with their references and contents |
 | main | Options and files |
 | picture.tests, reader.tests, model.tests | Seeing a page, reading it and solving it slowly, for the tests |

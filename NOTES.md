@@ -1,8 +1,7 @@
 # Notes
 
 ## Open questions about the spec
-- **Is a mirror image a repeat?** Here it isn't. Two mazes are alike if they have the same walls, stairs, elevators, entrance and goal, with north up.
-- **May a plan's outer wall overhang the margin?** Here it may not. So a puzzle is at most 29 squares wide on A4, where 30 would be 0.4 mm over on each side, and 30 on letter.
+- **With an even `--first-page`, may blank pages come and go?** The ticket moves every page up by N - 1. For an even N, that would put a two-page puzzle or key on the front and back of one leaf, against rule 8. So here they may: the book's first such pair gains a blank page before it, or loses the one that it had, and from there on the pages move up by N or N - 2. With an odd N, or no such pair, every page moves up by just N - 1.
 
 ## Rules that must always hold
 1. The route in the key gets me from the entrance to the goal, and never goes through a wall.
@@ -13,8 +12,10 @@
 6. A wing is sealed, so I can only leave it by a stair or an elevator, but there's no wing that I can't get to.
 7. The key numbers the legs in the order that I walk them, and leaves none out.
 8. In a book, I never have to turn a page to follow a route, in a puzzle or in its key.
-9. A book has just the mazes that I listed, no two alike, and each page reference leads to that same maze.
+9. A book has just the mazes that I listed, no two alike, and each page reference, on a page or in the contents, leads to that same maze.
 10. Every maze in a book keeps rules 1 to 7.
+11. With the same list, paper and seed, I get the same mazes in the same order, whatever the first page.
+12. A page's file is named for the number that's printed on it.
 
 ## Other rules
 - One floor change is one flight of stairs or one elevator ride, however many floors the ride passes.
@@ -34,9 +35,12 @@
 - `--out`, `--key` and `--outline` can't name the same file, and the puzzle can't be printed into the key's file or the outline's. The puzzle is written first, and stays if the key can't be saved.
 
 ## Other rules for a book
+- Two mazes are alike if they have the same walls, stairs, elevators, entrance and goal, with north up. A mirror image isn't a repeat.
+- No wall may overhang the margin. So a puzzle is at most 29 squares wide on A4, and 30 on letter.
 - A line of only spaces is blank, so it ends a drawing. A drawing that's empty, in pieces or too large is blamed on the line that says `outline`.
 - Of the lines that are bad or whose plans alone are too large, the first is named. The folder is looked at after the list, and before any maze is made.
-- There's no largest count. After `page-999.svg` comes `page-1000.svg`.
+- The folder has to be empty whatever the first page, so my own pages go in afterward. Of two runs into one folder, only one saves its book, even if their page numbers don't overlap.
+- There's no largest count or page number. After `page-999.svg` comes `page-1000.svg`, and after `page-9999.svg` comes `page-10000.svg`.
 - A reference to two facing pages gives the first. Both of them have the heading and the reference.
 - A floor's list of elevators is below its plan. The lists go to the right of the plans only where that saves a page, or where two pages couldn't hold them otherwise. A key's list of legs is all on its last page.
 - Squares grow in steps of 0.1 mm, and never at the cost of a second page.

@@ -1,7 +1,7 @@
 // A whole book: how to play, then the puzzles, and then the keys.
 import ./collection { Pick, are_all_different, are_as_listed, are_in_order }
 import ./layout { Block, line, stack }
-import ./paging { Paging, Span }
+import ./paging { FirstPage, Paging, Span }
 import ./paper { Paper }
 import ./puzzle
 import ./requests { ListError, Request }
@@ -28,12 +28,12 @@ pub type Book {
 // other way around.
 pub proof fn references_lead_to_the_same_maze(book: Book, section: Int) {
   require 0 <= section < book.sections.size
-  claim book.paging.pages[book.other_page(section) - 1] is :opening(other)
+  claim book.paging.content_of(book.other_page(section)) is :opening(other)
     and book.maze_number(other) == book.maze_number(section)
     and book.sections[other].is_other_half_of(book.sections[section])
 }
 
-pub fn Book.new(requests: [Request], paper: Paper, seed: u64) -> Book {
+pub fn Book.new(requests: [Request], paper: Paper, seed: u64, first_page: FirstPage = 1) -> Book {
   claim if succeeds {
     are_as_listed(result.picks, requests)
       and are_all_different(result.picks)
@@ -42,7 +42,7 @@ pub fn Book.new(requests: [Request], paper: Paper, seed: u64) -> Book {
 
   picks = collection.collect(requests, seed)
   sections = fit_all(:puzzle, picks, requests, paper) + fit_all(:key, picks, requests, paper)
-  paging = Paging(sections.map(section => section.takes_two()))
+  paging = Paging(sections.map(section => section.takes_two()), first_page)
   Book { paper, picks, sections, paging }
 }
 
@@ -62,12 +62,16 @@ fn fit_all(kind: Kind, picks: [Pick], requests: [Request], paper: Paper) -> List
   sections
 }
 
-pub fn Book.page_count(self) -> Int { @paging.pages.size }
+pub fn Book.first_page(self) -> Int { @paging.first_page }
+
+pub fn Book.last_page(self) -> Int { @paging.last_page() }
+
+fn Book.page_count(self) -> Int { @paging.pages.size }
 
 pub fn Book.draw_page(self, number: Int) -> Text {
-  require 1 <= number <= @page_count()
+  require @first_page() <= number <= @last_page()
 
-  body = match @paging.pages[number - 1] {
+  body = match @paging.content_of(number) {
     :instructions => how_to_play()
     :blank => layout.nothing()
     :opening(section) => @sections[section].opening(@maze_number(section), @other_page(section))

@@ -137,10 +137,10 @@ fn page_path(folder: Path, number: Int) -> Path { "{folder}/page-{number.zero_pa
 
 fn save_pages(made: Book, folder: Path) {
   io.make_folders(folder)
-  for number in 1..=made.page_count() {
+  for number in made.first_page()..=made.last_page() {
     io.save_new(page_path(folder, number), made.draw_page(number)) catch error {
       // Part of a book has references that lead nowhere. The first error is the one to report.
-      for saved in 1..number {
+      for saved in made.first_page()..number {
         io.remove(page_path(folder, saved)) catch _ {}
       }
 

@@ -6,7 +6,7 @@ test "a page is upright, and the size of its paper" {
 }
 
 test "its number is in the bottom margin, on the left if it's even and on the right if it's odd" {
-  number = each(1, 2, 999, 1000)
+  number = each(1, 2, 999, 1000, 10_000, 10_001)
   page = paint(each(Paper.all).draw_page(number, layout.nothing()))
   [_, folio] = page.figures else panic("there's just the paper and the number")
   expect folio.text() == "{number}"

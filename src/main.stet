@@ -10,6 +10,7 @@ import ./key
 import ./maker { Floors, NoMazeFound }
 import ./maze { Grade }
 import ./outline { Length, Outline, OutlineError, Shape }
+import ./paging { FirstPage }
 import ./paper { Paper }
 import ./puzzle
 import ./requests { ListError }
@@ -32,8 +33,11 @@ data Options {
   book: cli.File?,  // a list of mazes for a book, with lines like 3 hard 4 courtyard 12 12
   pages: cli.File?,  // an empty or new folder for the book's pages
   paper: Paper?,  // the book's paper, a4 by default
+  first_page: FirstPage?,  // the number of the book's first page, up to 9999 (1 by default)
 }
-  where outline is none or (shape is none and width is none and depth is none),
+  where first_page is none or (book is not none and pages is not none),
+    "--first-page needs --book and --pages",
+    outline is none or (shape is none and width is none and depth is none),
     "--outline takes the place of --shape, --width and --depth",
     (book is none) == (pages is none), "--book and --pages need each other",
     paper is none or book is not none, "--paper needs --book and --pages",
@@ -45,7 +49,7 @@ data Options {
         and outline is none
         and grade is none
         and out is none
-        and key is none), "--book goes only with --pages, --paper and --seed"
+        and key is none), "--book goes only with --pages, --paper, --first-page and --seed"
 
 Options is cli.Cli {
   shape as "--shape", grade as "--grade", out as "-o --out", paper as "--paper"
@@ -116,7 +120,7 @@ fn make_single(options: Options) {
   )
 }
 
-fn make_book(list: Path, folder: Path, paper: Paper, seed: u64) {
+fn make_book(list: Path, folder: Path, paper: Paper, seed: u64, first_page: FirstPage) {
   // Nothing is saved until the whole book is made, or printed until all of it is saved.
   claim before save_pages(_, _) { book.Book.new returned _ }
   claim before io.write_stdout(_) { save_pages returned _ }
@@ -128,7 +132,7 @@ fn make_book(list: Path, folder: Path, paper: Paper, seed: u64) {
   if not names.is_empty() { fail FolderInUse {} }
 
   io.print_error("book seed {seed}")
-  made = Book(listed, paper, seed)
+  made = Book(listed, paper, seed, first_page)
   save_pages(made, folder)
   io.write_stdout(made.contents())
 }
@@ -154,7 +158,8 @@ fn save_pages(made: Book, folder: Path) {
 fn run(options: Options) {
   if options.book is some(list) and options.pages is some(folder) {
     refuse_printing_into(options.book, :list_printed_into)
-    make_book(list.path(), folder.path(), options.paper else Paper.a4, choose_seed(options))
+    (paper, first_page) = (options.paper else Paper.a4, options.first_page else 1)
+    make_book(list.path(), folder.path(), paper, choose_seed(options), first_page)
   } else {
     make_single(options)
   }

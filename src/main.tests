@@ -2,6 +2,7 @@
 import server/scenarios {
   CommandResult, check_concurrent, main_host, read_file, run_command, write_file,
 }
+import ./picture { paint }
 
 const drawing = "#####\n#####\n########\n########\n########\n"
 
@@ -132,9 +133,9 @@ fn with_list(list: Str, scene: fn()) {
   scenarios.run(main, autostart: false, files: [("list", list)], scene)
 }
 
-fn saved_pages(folder: Str) -> List<Text> {
+fn saved_pages(folder: Str, first_page: Int = 1) -> List<Text> {
   var pages = List<Text>()
-  while read_file("{folder}/page-{(pages.size + 1).zero_pad(3)}.svg") is some(svg) {
+  while read_file("{folder}/page-{(first_page + pages.size).zero_pad(3)}.svg") is some(svg) {
     pages.push(svg)
   }
 
@@ -217,21 +218,23 @@ test "a list that's empty, missing or not text is refused" with scenarios {
 }
 
 test "a disk that fills up leaves no part of a book" with scenarios {
-  first_page = Book(requests.parse(short_list, :a4), :a4, 1).draw_page(1)
+  first_page = each(1, 5)
+  how_to_play = Book(requests.parse(short_list, :a4), :a4, 1).draw_page(1)
   with_list(short_list, () => {
-    main_host().edit_disk(disk => { disk.free_bytes = 3 * first_page.size })
-    result = run_command("{book_command} --seed 1")
+    main_host().edit_disk(disk => { disk.free_bytes = 3 * how_to_play.size })
+    result = run_command("{book_command} --seed 1 --first-page {first_page}")
     expect result.exit_code == 3 and result.stdout == ""
-    expect result.stderr.contains("page-") and not result.stderr.contains("page-001")
-    expect [1, 2, 3, 4, 5].all(number => read_file("book/page-00{number}.svg") is none)
+    expect result.stderr.contains("page-") and not result.stderr.contains("page-00{first_page}")
+    for number in 1..=9 { expect read_file("book/page-00{number}.svg") is none }
   })
 }
 
-fn expect_contents(list: Str, options: Str, contents: Str) {
+fn expect_contents(list: Str, options: Str, contents: Str, first_page: Int = 1) {
   with_list(list, () => {
     result = run_command("{book_command} {options}")
     expect result.exit_code == 0 and result.stdout == "{contents}\n"
-    expect contents.ends_with("\n{saved_pages("book").size} pages")
+    expect contents.ends_with("\n{saved_pages("book", first_page).size} pages")
+    expect saved_pages("book", first_page - 1) == []
   })
 }
 
@@ -325,4 +328,127 @@ test "a stray symbol is found before any maze is tried" with scenarios {
 
 test "so are plans that are too large" with scenarios {
   expect_no_book("1 fiendish 2 rectangle 2 2\n1 easy 13 rectangle 12 12\n", exit_code: 2, line: 2)
+}
+
+test "a book on pages 5 to 15 has 11 pages" with scenarios {
+  expect_contents(
+    "2 fiendish 4 rectangle 12 12\n\n3 easy 3 l 10 10\n",
+    "--seed 1 --first-page 5",
+    """
+      Maze 1: easy, 3 floors, puzzle 6, key 11
+      Maze 2: easy, 3 floors, puzzle 7, key 12
+      Maze 3: easy, 3 floors, puzzle 8, key 13
+      Maze 4: fiendish, 4 floors, puzzle 9, key 14
+      Maze 5: fiendish, 4 floors, puzzle 10, key 15
+      11 pages
+      """,
+    first_page: 5,
+  )
+}
+
+test "a book may start on an even page" with scenarios {
+  expect_contents(
+    "1 medium 3 courtyard 9 9\n1 easy 2 rectangle 8 8\n",
+    "--seed 3 --paper letter --first-page 4",
+    """
+      Maze 1: easy, 2 floors, puzzle 5, key 7
+      Maze 2: medium, 3 floors, puzzle 6, key 8
+      5 pages
+      """,
+    first_page: 4,
+  )
+}
+
+test "an odd first page keeps the blank page where it was" with scenarios {
+  expect_contents(
+    "1 hard 3 u 9 9\n2 medium 4 rectangle 20 12\n1 easy 2 rectangle 8 8\n",
+    "--seed 2 --first-page 7",
+    """
+      Maze 1: easy, 2 floors, puzzle 8, key 15
+      Maze 2: medium, 4 floors, puzzle 10-11, key 16
+      Maze 3: medium, 4 floors, puzzle 12-13, key 17
+      Maze 4: hard, 3 floors, puzzle 14, key 18
+      12 pages
+      """,
+    first_page: 7,
+  )
+}
+
+test "a book may be told to start on page 1" with scenarios {
+  expect_contents(
+    "1 easy 2 rectangle 8 8\n",
+    "--seed 1 --first-page 1",
+    """
+      Maze 1: easy, 2 floors, puzzle 2, key 3
+      3 pages
+      """,
+    first_page: 1,
+  )
+}
+
+test "page numbers may run past 9999" with scenarios {
+  expect_contents(
+    "1 easy 2 rectangle 8 8\n",
+    "--seed 1 --first-page 9999",
+    """
+      Maze 1: easy, 2 floors, puzzle 10000, key 10001
+      3 pages
+      """,
+    first_page: 9999,
+  )
+}
+
+test "an even first page adds a blank one where two wouldn't face each other" with scenarios {
+  expect_contents(
+    "1 medium 4 rectangle 20 12\n",
+    "--seed 2 --first-page 4",
+    """
+      Maze 1: medium, 4 floors, puzzle 6-7, key 8
+      5 pages
+      """,
+    first_page: 4,
+  )
+}
+
+test "each file is named for the number that's printed on its page" with scenarios {
+  first_page = each(1, 4, 5, 998, 9999)
+  made = Book(requests.parse(short_list, :a4), :a4, 5, first_page)
+  with_list(short_list, () => {
+    expect run_command("{book_command} --seed 5 --first-page {first_page}").exit_code == 0
+    pages = saved_pages("book", first_page)
+    expect pages == List.filled_by(5, index => made.draw_page(first_page + index))
+    for index, svg in pages {
+      expect paint(svg).figures.last()?.text() == "{first_page + index}"
+    }
+  })
+}
+
+test "a first page that's out of range, or has no book, is refused by name" with scenarios {
+  values = ["0", "10000", "-1", "2.5", "v", "99999999999999999999", ""]
+  without_book: List<Text> = [
+    "--seed 1",
+    "--book list",
+    "--pages book",
+    "--paper a4",
+    "-o maze.svg",
+    "--outline list --width 9",
+  ]
+  with_list(short_list, () => {
+    for value in values {
+      result = run_command("{book_command} --seed 1 --first-page {value}")
+      expect result.exit_code == 2 and result.stdout == ""
+      expect result.stderr.contains("--first-page")
+    }
+
+    for options in without_book {
+      for value in [1, 5] {
+        expect run_command("{options} --first-page {value}")
+          == refusal(2, "--first-page needs --book and --pages (see --help)")
+      }
+    }
+
+    for number in [0, 1, 5, 10_000] { expect saved_pages("book", number) == [] }
+    expect read_file("maze.svg") is none
+    expect run_command("--help").stdout.contains("--first-page N")
+  })
 }

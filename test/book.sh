@@ -40,3 +40,6 @@ test "$(tail -n 1 contents)" = '1001 pages'
 test "$(ls thick | wc -l)" -eq 1001
 grep -q '>Key on page 1001<' thick/page-501.svg
 grep -q '>Key to maze 500<' thick/page-1001.svg
+
+"$PROGRAM" --book short --pages late --seed 1 --first-page 9999 > contents
+test "$(LC_ALL=C ls -A late | tr '\n' ' ')" = 'page-10000.svg page-10001.svg page-9999.svg '

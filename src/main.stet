@@ -120,6 +120,11 @@ fn make_single(options: Options) {
   )
 }
 
+fn refuse_used_folder(folder: Path) {
+  names = io.list_names(folder) catch io.Error { reason: :missing, .. } { [] }
+  if not names.is_empty() { fail FolderInUse {} }
+}
+
 fn make_book(list: Path, folder: Path, paper: Paper, seed: u64, first_page: FirstPage) {
   // Nothing is saved until the whole book is made, or printed until all of it is saved.
   claim before save_pages(_, _) { book.Book.new returned _ }
@@ -128,8 +133,7 @@ fn make_book(list: Path, folder: Path, paper: Paper, seed: u64, first_page: Firs
 
   // A byte that isn't UTF-8 is a stray symbol like any other.
   listed = requests.parse(io.read(list).utf8_lossy(), paper)
-  names = io.list_names(folder) catch io.Error { reason: :missing, .. } { [] }
-  if not names.is_empty() { fail FolderInUse {} }
+  refuse_used_folder(folder)
 
   io.print_error("book seed {seed}")
   made = Book(listed, paper, seed, first_page)
@@ -141,6 +145,11 @@ fn page_path(folder: Path, number: Int) -> Path { "{folder}/page-{number.zero_pa
 
 fn save_pages(made: Book, folder: Path) {
   io.make_folders(folder)
+
+  // Another run may have taken the folder while the mazes were being made, with other page numbers.
+  _lock = io.lock("{folder}/")
+  refuse_used_folder(folder)
+
   for number in made.first_page()..=made.last_page() {
     io.save_new(page_path(folder, number), made.draw_page(number)) catch error {
       // Part of a book has references that lead nowhere. The first error is the one to report.
@@ -148,7 +157,7 @@ fn save_pages(made: Book, folder: Path) {
         io.remove(page_path(folder, saved)) catch _ {}
       }
 
-      // Another run may have taken the folder while the mazes were being made.
+      // Other programs don't wait for the lock.
       if error.reason is :exists { fail FolderInUse {} }
       fail error
     }

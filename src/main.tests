@@ -205,6 +205,14 @@ test "two runs can't mix their pages in one folder" with scenarios {
   })
 }
 
+test "nor can two whose page numbers differ" with scenarios {
+  set_time_limit(120s)
+  first_page = each(3, 7)
+  with_list("1 easy 2 rectangle 3 3", () => {
+    check_concurrent("{book_command} --seed 1", "{book_command} --seed 2 --first-page {first_page}")
+  })
+}
+
 test "a list that's empty, missing or not text is refused" with scenarios {
   with_list("\n", () => {
     expect run_command(book_command) == refusal(2, "the list has no mazes")

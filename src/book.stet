@@ -40,6 +40,14 @@ pub fn Book.new(requests: [Request], paper: Paper, seed: u64, first_page: FirstP
       and are_in_order(result.picks)
   }
 
+  // The first page numbers the pages, and has no say in the mazes.
+  claim if succeeds {
+    result.first_page() == first_page
+      and any collection.collect(listed, book_seed) returned collected {
+        identical(listed, requests) and book_seed == seed and identical(collected, result.picks)
+      }
+  }
+
   picks = collection.collect(requests, seed)
   sections = fit_all(:puzzle, picks, requests, paper) + fit_all(:key, picks, requests, paper)
   paging = Paging(sections.map(section => section.takes_two()), first_page)
@@ -70,6 +78,7 @@ fn Book.page_count(self) -> Int { @paging.pages.size }
 
 pub fn Book.draw_page(self, number: Int) -> Text {
   require @first_page() <= number <= @last_page()
+  claim paper.Paper.draw_page(number: number) returned result
 
   body = match @paging.content_of(number) {
     :instructions => how_to_play()

@@ -130,6 +130,7 @@ fn make_book(list: Path, folder: Path, paper: Paper, seed: u64, first_page: Firs
   claim before save_pages(_, _) { book.Book.new returned _ }
   claim before io.write_stdout(_) { save_pages returned _ }
   claim never uses files except [files.read, save_pages]
+  claim before save_pages(saved, _) { saved.first_page() == first_page }
 
   // A byte that isn't UTF-8 is a stray symbol like any other.
   listed = requests.parse(io.read(list).utf8_lossy(), paper)
@@ -144,6 +145,17 @@ fn make_book(list: Path, folder: Path, paper: Paper, seed: u64, first_page: Firs
 fn page_path(folder: Path, number: Int) -> Path { "{folder}/page-{number.zero_pad(3)}.svg" }
 
 fn save_pages(made: Book, folder: Path) {
+  // A file is named for the page that's in it, and none is for a page before the first.
+  claim before io.save_new(path, bytes, _) {
+    any page_path(_, number) returned named {
+      identical(named, path)
+        and number >= made.first_page()
+        and any book.Book.draw_page(_, drawn) returned svg {
+          drawn == number and svg.bytes == bytes
+        }
+    }
+  }
+
   io.make_folders(folder)
 
   // Another run may have taken the folder while the mazes were being made, with other page numbers.

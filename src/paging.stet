@@ -80,10 +80,10 @@ spec fn follows(span: Span, previous: Int, is_double: Bool) -> Bool {
 fn Paging.add(edit self, is_double: Bool) {
   section = @spans.size
   if is_double and @last_page() % 2 == 0 { @pages.push(:blank) }
+  first = @last_page() + 1
   @pages.push(:opening(section))
-  first = @last_page()
   if is_double { @pages.push(:facing(section)) }
-  @spans.push(Span { first, last: @last_page() })
+  @spans.push(Span { first, last: if is_double { first + 1 } else { first } })
 }
 
 test "two pages start on an even one, after a blank page if need be" {

@@ -41,7 +41,9 @@ Each line of the list gives a count, a grade, floors, a shape, a width and a dep
 
 This saves book/page-001.svg and so on, and prints the contents. The folder has to be empty or missing. `--paper` is `a4` by default. Of the options above, only `--seed` goes with these. The book's seed goes to standard error, and with the same list and paper, it makes the same book again.
 
-Page 1 says how to play. The puzzles follow, by grade, then by floor changes, then in the list's order, and then come their keys. Each shows a seed that makes the same maze in a single run, with its line's options. Each takes one page, or else two that face each other, with squares of 6 to 10 mm, or from 4 mm in a key. Four floors of 12 by 12 take one page of A4, and ten take two.
+To leave room for pages of your own at the front, add `--first-page N`, from 1 to 9999. With `--first-page 5`, the first file is book/page-005.svg, and the page numbers, the references and the contents all go up by 4. The mazes are the same, and the contents still end with the count of pages that were saved. With an even N, the first puzzle or key that takes two pages gains or loses a blank page before it, so that its pages still face each other.
+
+The first page says how to play. The puzzles follow, by grade, then by floor changes, then in the list's order, and then come their keys. Each shows a seed that makes the same maze in a single run, with its line's options. Each takes one page, or else two that face each other, with squares of 6 to 10 mm, or from 4 mm in a key. Four floors of 12 by 12 take one page of A4, and ten take two.
 
 It exits with 1 if 20 seeds in a row find no new maze for a line, and with 2 for a wrong option, a bad list, a maze that's too large for two pages or a folder that isn't empty. Nothing is saved then. A file error exits with 3. A book of 3,000 mazes of the default size takes about 500 MB and 25 seconds.
 
@@ -58,6 +60,8 @@ A book's mazes have the same proofs and checks as any others. These are proved t
 - No two mazes have the same walls, stairs, elevators, entrance and goal, and they're in the order given above.
 - A puzzle or a key is given one page, or an even one and the next, and no other. A page is only skipped where two wouldn't face each other.
 - The page that's worked out for a puzzle's reference opens the key with the same number and the same maze, and the other way around. Printing those numbers, on the pages and in the contents, is only tested.
+- The mazes and their order are worked out from the list and the seed alone, whatever the first page.
+- The number that a file is named for is the one that its page is drawn with, and none is before the first page. Writing that number in the name and at the foot of the page is only tested.
 - Nothing is saved until every maze has been made and fitted to its pages, and the contents aren't printed until the pages are saved.
 
 ## What's checked on every run
@@ -81,6 +85,7 @@ In a book, a layout is only used if its measured size is within the margins. Tex
 - Reading the options, and saving the puzzle and the key, each to its own file.
 - That a book's puzzles and keys show and say all that a single run's do, apart from the legend, and that the seed on each makes its maze.
 - The size of a book's pages, margins, squares and text, and that a plan stays with its name and its list. That a second page is only used when it's needed is tested on a few sizes.
+- That each page moves up by N - 1 with `--first-page N`, apart from an even N's blank page.
 - Passing over seeds, and the rules about a book's folder, including a full disk and two runs at once.
 
 ## The code

@@ -33,7 +33,7 @@ data Options {
   book: cli.File?,  // a list of mazes for a book, with lines like 3 hard 4 courtyard 12 12
   pages: cli.File?,  // an empty or new folder for the book's pages
   paper: Paper?,  // the book's paper, a4 by default
-  first_page: FirstPage?,  // the number of the book's first page, up to 9999 (1 by default)
+  first_page: FirstPage?,  // the number of the book's first page, 1 by default
 }
   where first_page is none or (book is not none and pages is not none),
     "--first-page needs --book and --pages",

@@ -48,29 +48,31 @@ The first page says how to play. The puzzles follow, by grade, then by floor cha
 It exits with 1 if 20 seeds in a row find no new maze for a line, and with 2 for a wrong option, a bad list, a maze that's too large for two pages or a folder that isn't empty. Nothing is saved then. A file error exits with 3. A book of 3,000 mazes of the default size takes about 500 MB and 25 seconds.
 
 ## What's proved
-The proofs are about the maze that's handed to the drawing code, and stop there. They don't cover the SVG, or say that a maze is ever found.
-- The maze has the height, the grade and the outline that were asked for, and the key is drawn from the same maze as the puzzle. Turning a shape or a drawing into that outline is only tested.
-- No route reaches the goal in fewer floor changes than the stated number.
-- The search is exact. It takes every legal move and no others, and each count that it gives is the least that any route achieves.
-- No two stairs or elevators share a square on any floor, even one that they skip. Each has just one square for all of its floors, by its type.
-- The key's legs, end to end, are its whole route. Each is on one floor, and there's one more of them than the route has floor changes.
+The proofs are about the mazes and page numbers that the program works out. They don't say that a maze is ever found. Reading the options and the list, and turning a shape or a drawing into an outline, are only tested. So is all that's printed: the plans, the words and numbers on a page, the files' names and the contents.
 
-A book's mazes have the same proofs and checks as any others. These are proved too, and also stop short of the SVG.
-- Each line gets just its count of mazes, with its grade, height and outline, and there are no others. Reading the list is only tested.
-- No two mazes have the same walls, stairs, elevators, entrance and goal, and they're in the order given above.
-- A puzzle or a key is given one page, or an even one and the next, and no other. A page is only skipped where two wouldn't face each other.
-- The page that's worked out for a puzzle's reference opens the key with the same number and the same maze, and the other way around. Printing those numbers, on the pages and in the contents, is only tested.
-- The mazes and their order are worked out from the list and the seed alone, whatever the first page.
-- The number that a file is named for is the one that its page is drawn with, and none is before the first page. Writing that number in the name and at the foot of the page is only tested.
-- Nothing is saved until every maze has been made and fitted to its pages, and the contents aren't printed until the pages are saved.
+For every maze, alone or in a book:
+- It has the height, the grade and the outline that were asked for, and its key is for that same maze.
+- No route reaches the goal in fewer floor changes than the stated number.
+- The program's solver tries every legal move and no others, and finds the true minimum of floor changes and of detours.
+- A stair or an elevator keeps the same square on all of its floors. No other shares that square, even on a floor that's skipped.
+- The key's legs, end to end, are its whole route. Each is on one floor, and a new one starts at each floor change.
+
+For a book:
+- Each line of the list gets just its count of mazes, and there are no others.
+- No two mazes have the same walls, stairs, elevators, entrance and goal.
+- The mazes are in order of grade, then floor changes, then the list.
+- A puzzle or a key is given one page, or two that face each other. A page is only left blank so that the next two face.
+- A puzzle's reference is the page where its own key starts, and the other way around. That the right puzzle or key is drawn there is only tested.
+- A page's file is given the same number as the page, and none is before the first page.
+- Nothing is saved until every maze has been made and fitted to its pages, and the contents aren't printed until saving has ended. That every page gets saved is only tested.
 
 ## What's checked on every run
-Buildings are drafted at random, and the drafting isn't proved to keep these rules. A building is rejected unless it keeps the first three. Those checks are proved both ways: they pass no building that breaks a rule, and reject none that keeps them all.
+Buildings are drafted at random, and one is rejected unless it keeps these three rules. The checks are proved to pass no building that breaks a rule, and to reject none that keeps them all.
 - The goal can be reached, and every route to it leaves the goal's floor and comes back at least as often as the grade says.
 - Every square can be reached, apart from those where an elevator goes past.
 - Each landing has just one door.
 
-Only a bug could break the other two, and the program would stop before it saved anything.
+Two more rules are checked. Only a bug could break them, and the program would stop before it saved anything.
 - The key's route goes from the entrance to the goal by open passages and real stops, in just the stated number of floor changes. The check itself is proved.
 - Every passage and shaft is inside the building, and so are the entrance and the goal, which aren't in a shaft. The entrance is in the south wall of floor 1, and no passage leads into an elevator on a floor that it skips. From that, it's proved that no route goes outdoors or into such an elevator.
 
@@ -85,6 +87,7 @@ In a book, a layout is only used if its measured size is within the margins. Tex
 - Reading the options, and saving the puzzle and the key, each to its own file.
 - That a book's puzzles and keys show and say all that a single run's do, apart from the legend, and that the seed on each makes its maze.
 - The size of a book's pages, margins, squares and text, and that a plan stays with its name and its list. That a second page is only used when it's needed is tested on a few sizes.
+- That the same list, paper and seed give the same mazes in the same order, whatever the first page.
 - That each page moves up by N - 1 with `--first-page N`, apart from an even N's blank page.
 - Passing over seeds, and the rules about a book's folder, including a full disk and two runs at once.
 

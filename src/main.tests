@@ -1,6 +1,9 @@
 // These tests run the real main on a simulated machine.
+import file_details
+import sim
 import server/scenarios {
-  CommandResult, check_concurrent, main_host, read_file, run_command, write_file,
+  CommandResult, HostProcess, check_concurrent, main_host, read_file, run_command, start_command,
+  write_file,
 }
 import ./picture { paint }
 
@@ -459,4 +462,116 @@ test "a first page that's out of range, or has no book, is refused by name" with
     expect read_file("maze.svg") is none
     expect run_command("--help").stdout.contains("--first-page N")
   })
+}
+
+// A folder's files by name, hidden or not.
+fn files_in(folder: Path) -> Map<Text, Text> {
+  main_host().run_function(() => {
+    names = io.list_names(folder) catch io.Error { reason: :missing, .. } { [] }
+    Map.of(names, name => (name, io.read_text("{folder}/{name}")))
+  })
+}
+
+const tiny_list = "1 easy 2 rectangle 3 3"
+
+fn tiny_book(seed: u64, first_page: FirstPage = 1) -> Map<Text, Text> {
+  made = Book(requests.parse(tiny_list, :a4), :a4, seed, first_page)
+  numbers = [first_page, first_page + 1, first_page + 2]
+  Map.of(numbers, number => ("page-00{number}.svg", made.draw_page(number)))
+}
+
+// Runs the command again and again, and calls `meddle` before a later file operation each time.
+fn meddle_at_each_step(
+  command: Str,
+  prepare: fn(),
+  meddle: concurrent fn(HostProcess),
+  judge: fn(CommandResult),
+) {
+  var step = 1
+  loop {
+    main_host().run_function(prepare)
+    process = start_command(command)
+    (exit_code, meddled) = sim.pause_at_file_operation(
+      step,
+      1m,
+      () => process.wait_for_exit(2m) else panic("it ends"),
+      _ => main_host().run_function(() => meddle(process)),
+    )
+    if meddled is none { break }
+    judge(CommandResult { exit_code, stdout: process.stdout(), stderr: process.stderr() })
+    step += 1
+  }
+
+  expect step > 10
+}
+
+type Meddling = delete | move | relink
+
+// Points `book` at a new, empty folder.
+fn link_book_to(folder: Path) {
+  for name in ["book", "mine", "theirs"] { io.remove_tree("./{name}") }
+  io.make_folders(folder)
+  file_details.make_symlink(folder, "book")
+}
+
+fn put_in_theirs(pages: Map<Text, Text>) {
+  io.make_folders("theirs")
+  for name, svg in pages { io.save("theirs/{name}", svg) }
+}
+
+test "whenever another book takes its folder's name, a run leaves that one alone" with scenarios {
+  set_time_limit(120s)
+  meddling = each(Meddling.all)
+  (mine, theirs) = (tiny_book(1), tiny_book(2, each(1, 5)))
+  var exit_codes = List<Int>()
+  with_list(
+    tiny_list,
+    () => meddle_at_each_step(
+      "{book_command} --seed 1",
+      () => link_book_to(if meddling is :relink { "mine" } else { "theirs" }),
+      _ => {
+        match meddling {
+          :delete => io.remove_tree("theirs")
+          :move => io.rename("theirs", "mine")
+          :relink => {
+            io.remove("book")
+            file_details.make_symlink("theirs", "book")
+          }
+        }
+
+        put_in_theirs(theirs)
+      },
+      result => {
+        exit_codes.push(result.exit_code)
+        expect files_in("theirs") == theirs and (result.stdout != "") == (result.exit_code == 0)
+        expect files_in("mine")
+          == if result.exit_code == 0 and meddling != :delete { mine } else { Map() }
+      },
+    ),
+  )
+
+  // It's refused until it has found its folder. One that's deleted can't get the book.
+  exit_codes.dedup()
+  expect exit_codes == if meddling is :delete { [2, 3] } else { [2, 0] }
+}
+
+test "nor does it touch one that takes its pages' place in the same folder" with scenarios {
+  set_time_limit(120s)
+  (mine, theirs) = (tiny_book(1), tiny_book(2, each(1, 2, 5)))
+  with_list(
+    tiny_list,
+    () => meddle_at_each_step(
+      "{book_command} --seed 1",
+      () => link_book_to("theirs"),
+      _ => {
+        for name in io.list_names("theirs") { io.remove("theirs/{name}") }
+        put_in_theirs(theirs)
+      },
+      result => {
+        var expected = if result.exit_code == 0 { copy mine } else { Map() }
+        for name, svg in theirs { expected[name] = svg }
+        expect files_in("theirs") == expected
+      },
+    ),
+  )
 }

@@ -16,6 +16,7 @@
 10. Every maze in a book keeps rules 1 to 7.
 11. With the same list, paper and seed, I get the same mazes in the same order, whatever the first page.
 12. A page's file is named for the number that's printed on it.
+13. A run never changes or removes a page of another book.
 
 ## Other rules
 - One floor change is one flight of stairs or one elevator ride, however many floors the ride passes.
@@ -40,10 +41,11 @@
 - A line of only spaces is blank, so it ends a drawing. A drawing that's empty, in pieces or too large is blamed on the line that says `outline`.
 - Of the lines that are bad or whose plans alone are too large, the first is named. The folder is looked at after the list, and before any maze is made.
 - The folder has to be empty whatever the first page, so my own pages go in afterward. Of two runs into one folder, only one saves its book, even if their page numbers don't overlap.
+- A run keeps to the folder that it found empty, even if that's moved or its link changes while the mazes are being made or saved. If the folder or a saved page is deleted meanwhile, it exits with 3. A missing folder is only made once the mazes are.
 - There's no largest count or page number. After `page-999.svg` comes `page-1000.svg`, and after `page-9999.svg` comes `page-10000.svg`.
 - A reference to two facing pages gives the first. Both of them have the heading and the reference.
 - A floor's list of elevators is below its plan. The lists go to the right of the plans only where that saves a page, or where two pages couldn't hold them otherwise. A key's list of legs is all on its last page.
 - Squares grow in steps of 0.1 mm, and never at the cost of a second page.
 - A maze whose lists don't fit on two pages isn't passed over. The run exits with 2, though another seed might fit.
-- If a page can't be saved, those that were saved are removed. If only the contents can't be printed, the pages stay.
+- If a page can't be saved, those that were saved are removed, apart from any that someone has replaced or edited. The folder stays. If only the contents can't be printed, the pages stay.
 - The contents can't be printed into the list's file.

@@ -5,6 +5,7 @@
 import cli
 import io
 import ./book { Book }
+import ./book_folder { FolderInUse }
 import ./collection { NoNewMaze }
 import ./key
 import ./maker { Floors, NoMazeFound }
@@ -60,8 +61,6 @@ table SameFile      | message: LogLine {
   printed_into      | "standard output is the same file as --outline or --key"
   list_printed_into | "standard output is the same file as --book"
 }
-
-type FolderInUse {}
 
 fn read_outline(options: Options) -> Outline {
   if options.outline is some(file) { return Outline.parse(io.read_text(file.path())) }
@@ -120,60 +119,27 @@ fn make_single(options: Options) {
   )
 }
 
-fn refuse_used_folder(folder: Path) {
-  names = io.list_names(folder) catch io.Error { reason: :missing, .. } { [] }
-  if not names.is_empty() { fail FolderInUse {} }
-}
-
 fn make_book(list: Path, folder: Path, paper: Paper, seed: u64, first_page: FirstPage) {
   // Nothing is saved until the whole book is made, or printed until all of it is saved.
-  claim before save_pages(_, _) { book.Book.new returned _ }
-  claim before io.write_stdout(_) { save_pages returned _ }
-  claim never uses files except [files.read, save_pages]
-  claim before save_pages(saved, _) { saved.first_page() == first_page }
+  claim before io.Folder.open_or_create(_) { book.Book.new returned _ }
+  claim before book_folder.save(_, _) { book.Book.new returned _ }
+  claim before io.write_stdout(_) { book_folder.save returned _ }
+  claim never uses files except [
+    files.read,
+    io.Folder.open_to_edit,
+    io.Folder.open_or_create,
+    book_folder.save,
+  ]
+  claim before book_folder.save(saved, _) { saved.first_page() == first_page }
 
   // A byte that isn't UTF-8 is a stray symbol like any other.
   listed = requests.parse(io.read(list).utf8_lossy(), paper)
-  refuse_used_folder(folder)
+  found = book_folder.find_empty(folder)
 
   io.print_error("book seed {seed}")
   made = Book(listed, paper, seed, first_page)
-  save_pages(made, folder)
+  book_folder.save(made, found else io.Folder.open_or_create(folder))
   io.write_stdout(made.contents())
-}
-
-fn page_path(folder: Path, number: Int) -> Path { "{folder}/page-{number.zero_pad(3)}.svg" }
-
-fn save_pages(made: Book, folder: Path) {
-  // A file is named for the page that's in it, and none is for a page before the first.
-  claim before io.save_new(path, bytes, _) {
-    any page_path(_, number) returned named {
-      identical(named, path)
-        and number >= made.first_page()
-        and any book.Book.draw_page(_, drawn) returned svg {
-          drawn == number and svg.bytes == bytes
-        }
-    }
-  }
-
-  io.make_folders(folder)
-
-  // Another run may have taken the folder while the mazes were being made, with other page numbers.
-  _lock = io.lock("{folder}/")
-  refuse_used_folder(folder)
-
-  for number in made.first_page()..=made.last_page() {
-    io.save_new(page_path(folder, number), made.draw_page(number)) catch error {
-      // Part of a book has references that lead nowhere. The first error is the one to report.
-      for saved in made.first_page()..number {
-        io.remove(page_path(folder, saved)) catch _ {}
-      }
-
-      // Other programs don't wait for the lock.
-      if error.reason is :exists { fail FolderInUse {} }
-      fail error
-    }
-  }
 }
 
 fn run(options: Options) {

@@ -1,0 +1,82 @@
+// Saves a book's pages into an empty folder, all or none. The folder is held open and never looked
+// up by name again, since that name may come to lead to another book.
+import io
+import ./book { Book }
+
+pub type FolderInUse {}
+
+// Each page is written under this name, and gets its own once it's whole.
+const draft_name = ".page.saving"
+
+// Returns none if the folder is missing.
+pub fn find_empty(path: Path) -> io.Folder? {
+  folder = io.Folder.open_to_edit(path) catch io.Error { reason: :missing, .. } { return none }
+  refuse_used(folder)
+  folder
+}
+
+fn refuse_used(folder: io.Folder) {
+  if not folder.list_names().is_empty() { fail FolderInUse {} }
+}
+
+pub fn save(made: Book, folder: io.Folder) {
+  // Another run may have taken the folder while the mazes were being made, with other page numbers.
+  _lock = folder.lock()
+  refuse_used(folder)
+
+  var saved = Map<Text, io.Stat>()
+  save_pages(made, folder, edit saved) catch failure {
+    // Part of a book has references that lead nowhere.
+    remove_pages(folder, saved)
+    fail failure
+  }
+}
+
+fn page_name(number: Int) -> Text { "page-{number.zero_pad(3)}.svg" }
+
+fn save_pages(made: Book, folder: io.Folder, edit saved: Map<Text, io.Stat>) {
+  // A file is named for the page that's in it, and none is for a page before the first.
+  claim before save_page(_, name, bytes, _) {
+    any page_name(number) returned named {
+      named == name
+        and number >= made.first_page()
+        and any book.Book.draw_page(_, drawn) returned svg {
+          drawn == number and svg.bytes == bytes
+        }
+    }
+  }
+
+  for number in made.first_page()..=made.last_page() {
+    save_page(folder, page_name(number), made.draw_page(number), edit saved)
+  }
+
+  folder.sync()
+
+  // Someone who is deleting the folder empties it first.
+  names = Set.of(folder.list_names())
+  for name, _ in saved {
+    if not names.has(name) { fail folder.error(name, :missing) }
+  }
+}
+
+fn save_page(folder: io.Folder, name: Str, svg: [u8], edit saved: Map<Text, io.Stat>) {
+  {
+    folder.stage(name, svg, at: draft_name)
+    saved[name] = folder.stat(draft_name) else fail folder.error(name, :missing)
+    folder.rename_new(draft_name, name, durable: false)
+  } catch failure {
+    // Other programs don't wait for the lock.
+    if failure.reason is :exists { fail FolderInUse {} }
+    fail folder.error(name, failure.reason)
+  }
+}
+
+// A file that has taken a page's name is left alone. It's the failure that led here that's
+// reported, so this removes what it can.
+fn remove_pages(folder: io.Folder, saved: Map<Text, io.Stat>) {
+  for name, stat in saved {
+    { if folder.stat(name) == stat { folder.remove(name, durable: false) } } catch _ {}
+  }
+
+  folder.remove(draft_name) catch _ {}
+}

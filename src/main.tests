@@ -575,3 +575,47 @@ test "nor does it touch one that takes its pages' place in the same folder" with
     ),
   )
 }
+
+test "one crowded maze doesn't lose the book" with scenarios {
+  set_time_limit(120s)
+  expect_contents(
+    "10 fiendish 8 rectangle 14 17\n",
+    "--seed 7",
+    """
+      Maze 1: fiendish, 8 floors, puzzle 2-3, key 22-23
+      Maze 2: fiendish, 8 floors, puzzle 4-5, key 24-25
+      Maze 3: fiendish, 8 floors, puzzle 6-7, key 26-27
+      Maze 4: fiendish, 8 floors, puzzle 8-9, key 28-29
+      Maze 5: fiendish, 8 floors, puzzle 10-11, key 30-31
+      Maze 6: fiendish, 8 floors, puzzle 12-13, key 32-33
+      Maze 7: fiendish, 8 floors, puzzle 14-15, key 34-35
+      Maze 8: fiendish, 8 floors, puzzle 16-17, key 36-37
+      Maze 9: fiendish, 8 floors, puzzle 18-19, key 38-39
+      Maze 10: fiendish, 8 floors, puzzle 20-21, key 40-41
+      41 pages
+      """,
+  )
+}
+
+test "a book of tall buildings may start on an even page" with scenarios {
+  set_time_limit(120s)
+  expect_contents(
+    "6 medium 20 rectangle 8 8\n",
+    "--seed 1 --first-page 4",
+    """
+      Maze 1: medium, 20 floors, puzzle 6-7, key 18-19
+      Maze 2: medium, 20 floors, puzzle 8-9, key 20-21
+      Maze 3: medium, 20 floors, puzzle 10-11, key 22-23
+      Maze 4: medium, 20 floors, puzzle 12-13, key 24-25
+      Maze 5: medium, 20 floors, puzzle 14-15, key 26-27
+      Maze 6: medium, 20 floors, puzzle 16-17, key 28-29
+      26 pages
+      """,
+    first_page: 4,
+  )
+}
+
+test "a line whose mazes are all too large is named" with scenarios {
+  set_time_limit(120s)
+  expect_no_book("1 easy 2 rectangle 8 8\n1 fiendish 4 rectangle 14 39\n", exit_code: 2, line: 2)
+}

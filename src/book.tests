@@ -1,3 +1,4 @@
+import random
 import ./key
 import ./maker
 import ./picture { paint, paint_side_by_side }
@@ -125,4 +126,23 @@ test "page 1 says how to play, and has the whole legend" {
 test "a maze whose lists don't fit is blamed on its line" {
   listed = parse("\n1 fiendish 4 rectangle 14 39\n1 easy 2 l 8 8", :a4)
   expect Book(listed, :a4, 1) fails ListError.at(2, :too_large)
+}
+
+fn fits(request: Request, seed: u64, paper: Paper) -> Bool {
+  made = maker.make(request.outline, request.floors, request.grade, seed)
+  Kind.all.all(kind => Section.fit(kind, made, seed, paper) is not none)
+}
+
+// About half of these lines' mazes are too large, and they're too roomy for a repeat.
+test "a book has the first of its seeds' mazes that fit, whichever don't" {
+  set_time_limit(120s)
+  listed = parse("3 {each("medium", "hard")} 20 rectangle 8 8", :a4)
+  book_seed = u64(each(1, 2))
+  var rng = random.new(book_seed), fitting = List<u64>()
+  while fitting.size < 3 {
+    seed = u64(rng.below(maker.fresh_seeds))
+    if fits(listed[0], seed, :a4) { fitting.push(seed) }
+  }
+
+  expect Book(listed, :a4, book_seed).picks.map(pick => pick.seed).sorted() == fitting.sorted()
 }

@@ -46,6 +46,5 @@
 - A reference to two facing pages gives the first. Both of them have the heading and the reference.
 - A floor's list of elevators is below its plan. The lists go to the right of the plans only where that saves a page, or where two pages couldn't hold them otherwise. A key's list of legs is all on its last page.
 - Squares grow in steps of 0.1 mm, and never at the cost of a second page.
-- A maze whose lists don't fit on two pages isn't passed over. The run exits with 2, though another seed might fit.
 - If a page can't be saved, those that were saved are removed, apart from any that someone has replaced or edited. The folder stays. If only the contents can't be printed, the pages stay.
 - The contents can't be printed into the list's file.

@@ -45,7 +45,7 @@ To leave room for pages of your own at the front, add `--first-page N`, from 1 t
 
 The first page says how to play. The puzzles follow, by grade, then by floor changes, then in the list's order, and then come their keys. Each shows a seed that makes the same maze in a single run, with its line's options. Each takes one page, or else two that face each other, with squares of 6 to 10 mm, or from 4 mm in a key. Four floors of 12 by 12 take one page of A4, and ten take two.
 
-It exits with 1 if 20 seeds in a row find no new maze for a line, and with 2 for a wrong option, a bad list, a maze that's too large for two pages or a folder that isn't empty. Nothing is saved then. A file error exits with 3. A book of 3,000 mazes of the default size takes about 500 MB and 25 seconds.
+A seed is passed over if it finds no maze, a repeat, or one whose puzzle or key is too large for two pages. After 20 of those in a row for a line, it exits with 2 if any was too large, and otherwise with 1. It also exits with 2 for a wrong option, a bad list, plans that are too large by themselves or a folder that isn't empty. Nothing is saved then. A file error exits with 3. A book of 3,000 mazes of the default size takes about 500 MB and 25 seconds.
 
 ## What's proved
 The proofs are about the mazes and page numbers that the program works out. They don't say that a maze is ever found. Reading the options and the list, and turning a shape or a drawing into an outline, are only tested. So is all that's printed: the plans, the words and numbers on a page, the files' names and the contents.

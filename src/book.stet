@@ -4,33 +4,28 @@ import ./layout { Block, line, stack }
 import ./paging { FirstPage, Paging, Span }
 import ./paper { Paper }
 import ./puzzle
-import ./requests { ListError, Request }
-import ./section { Kind, Section }
+import ./requests { Request }
+import ./section { Section }
 
 // Maze N is `picks[N - 1]`. The sections are their puzzles, and then their keys.
-pub type Book {
-  paper: Paper,
-  pub readonly picks: List<Pick>,
-  sections: List<Section>,
-  paging: Paging,
-}
-  claim @sections.size == 2 * @picks.size and @paging.spans.size == @sections.size
-  claim every index, pick in @picks {
-    @sections[index].shows(:puzzle, pick.maze, pick.seed)
-      and @sections[@picks.size + index].shows(:key, pick.maze, pick.seed)
-  }
+pub type Book { paper: Paper, pub readonly picks: List<Pick>, paging: Paging }
+  claim @paging.spans.size == 2 * @picks.size
   // A section has as many pages as it takes.
   claim every index, span in @paging.spans {
-    (span.last > span.first) == @sections[index].takes_two()
+    (span.last > span.first) == section_at(@picks, index).takes_two()
   }
+
+fn section_at(picks: [Pick], index: Int) -> read Section {
+  if index < picks.size { picks[index].puzzle } else { picks[index - picks.size].key }
+}
 
 // The page that a puzzle refers to opens the key with the same number and the same maze, and the
 // other way around.
 pub proof fn references_lead_to_the_same_maze(book: Book, section: Int) {
-  require 0 <= section < book.sections.size
+  require 0 <= section < 2 * book.picks.size
   claim book.paging.content_of(book.other_page(section)) is :opening(other)
     and book.maze_number(other) == book.maze_number(section)
-    and book.sections[other].is_other_half_of(book.sections[section])
+    and section_at(book.picks, other).is_other_half_of(section_at(book.picks, section))
 }
 
 pub fn Book.new(requests: [Request], paper: Paper, seed: u64, first_page: FirstPage = 1) -> Book {
@@ -43,31 +38,18 @@ pub fn Book.new(requests: [Request], paper: Paper, seed: u64, first_page: FirstP
   // The first page numbers the pages, and has no say in the mazes.
   claim if succeeds {
     result.first_page() == first_page
-      and any collection.collect(listed, book_seed) returned collected {
-        identical(listed, requests) and book_seed == seed and identical(collected, result.picks)
+      and any collection.collect(listed, fitted_to, book_seed) returned collected {
+        identical(listed, requests)
+          and fitted_to == paper
+          and book_seed == seed
+          and identical(collected, result.picks)
       }
   }
 
-  picks = collection.collect(requests, seed)
-  sections = fit_all(:puzzle, picks, requests, paper) + fit_all(:key, picks, requests, paper)
-  paging = Paging(sections.map(section => section.takes_two()), first_page)
-  Book { paper, picks, sections, paging }
-}
-
-fn fit_all(kind: Kind, picks: [Pick], requests: [Request], paper: Paper) -> List<Section> {
-  claim if succeeds {
-    result.size == picks.size
-      and every index, pick in picks { result[index].shows(kind, pick.maze, pick.seed) }
-  }
-
-  var sections = List<Section>()
-  for pick in picks {
-    fitted = Section.fit(kind, pick.maze, pick.seed, paper)
-      else fail ListError.at(requests[pick.request].line, :too_large)
-    sections.push(fitted)
-  }
-
-  sections
+  picks = collection.collect(requests, paper, seed)
+  takes_two = List.filled_by(2 * picks.size, index => section_at(picks, index).takes_two())
+  paging = Paging(takes_two, first_page)
+  Book { paper, picks, paging }
 }
 
 pub fn Book.first_page(self) -> Int { @paging.first_page }
@@ -83,8 +65,10 @@ pub fn Book.draw_page(self, number: Int) -> Text {
   body = match @paging.content_of(number) {
     :instructions => how_to_play()
     :blank => layout.nothing()
-    :opening(section) => @sections[section].opening(@maze_number(section), @other_page(section))
-    :facing(section) => @sections[section].facing(@maze_number(section), @other_page(section))
+    :opening(section) =>
+      section_at(@picks, section).opening(@maze_number(section), @other_page(section))
+    :facing(section) =>
+      section_at(@picks, section).facing(@maze_number(section), @other_page(section))
   }
 
   @paper.draw_page(number, body)

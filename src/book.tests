@@ -3,7 +3,8 @@ import ./key
 import ./maker
 import ./picture { paint, paint_side_by_side }
 import ./reader { read_open_book, read_page }
-import ./requests { parse }
+import ./requests { ListError, parse }
+import ./section { Kind }
 
 fn words_on(svg: Str) -> List<Text> {
   paint(svg).figures.map(figure => figure.text()).filter(text => text != "")

@@ -1,24 +1,40 @@
-// Makes the mazes that a list asks for, and puts them in the book's order.
+// Makes the mazes that a list asks for, fits them to the paper, and puts them in the book's order.
 import random
 import ./maker { NoMazeFound }
 import ./maze { Maze }
-import ./requests { Request }
+import ./paper { Paper }
+import ./requests { ListError, Request }
+import ./section { Section }
 
 pub const max_misses = 20
 
 // `request` is a position in the list of requests.
-pub data Pick { request: Int, seed: u64, maze: Maze }
+pub type Pick {
+  pub readonly request: Int,
+  pub readonly seed: u64,
+  pub readonly maze: Maze,
+  pub readonly puzzle: Section,
+  pub readonly key: Section,
+}
+  claim @puzzle.shows(:puzzle, @maze, @seed) and @key.shows(:key, @maze, @seed)
+
+// Returns none if the puzzle or the key is too large for two pages.
+fn Pick.fit(request: Int, seed: u64, take maze: Maze, paper: Paper) -> Pick? {
+  puzzle = try Section.fit(:puzzle, maze, seed, paper)
+  key = try Section.fit(:key, maze, seed, paper)
+  Pick { request, seed, maze, puzzle, key }
+}
 
 pub data NoNewMaze { line: Int }
 
-pub fn collect(requests: [Request], book_seed: u64) -> List<Pick> {
+pub fn collect(requests: [Request], paper: Paper, book_seed: u64) -> List<Pick> {
   claim if succeeds {
     are_as_listed(result, requests) and are_all_different(result)
   }
 
   claim if succeeds { are_in_order(result) }
 
-  var picks = make_all(requests, book_seed)
+  var picks = make_all(requests, paper, book_seed)
   spec unsorted = picks
   picks.sort_by(pick => (pick.maze.grade.detours, pick.maze.floor_changes, pick.request))
   proof permutation_all_pairs(
@@ -29,7 +45,7 @@ pub fn collect(requests: [Request], book_seed: u64) -> List<Pick> {
   picks
 }
 
-fn make_all(requests: [Request], book_seed: u64) -> List<Pick> {
+fn make_all(requests: [Request], paper: Paper, book_seed: u64) -> List<Pick> {
   claim if succeeds {
     are_as_listed(result, requests) and are_all_different(result)
   }
@@ -41,8 +57,8 @@ fn make_all(requests: [Request], book_seed: u64) -> List<Pick> {
     for done in 0..request.count {
       invariant is_partly_made(picks, requests, index, done)
 
-      (seed, maze) = find_new_maze(request, picks, () => u64(rng.below(maker.fresh_seeds)))
-      picks.push(Pick { request: index, seed, maze })
+      pick = find_new_maze(requests, index, paper, picks, () => u64(rng.below(maker.fresh_seeds)))
+      picks.push(pick)
     }
   }
 
@@ -58,21 +74,33 @@ spec fn is_partly_made(picks: [Pick], requests: [Request], current: Int, done: I
     }
 }
 
-fn find_new_maze(request: Request, picks: [Pick], next_seed: fn() -> u64) -> (u64, Maze) {
+fn find_new_maze(
+  requests: [Request],
+  index: Int,
+  paper: Paper,
+  picks: [Pick],
+  next_seed: fn() -> u64,
+) -> Pick {
   claim if succeeds {
-    is_asked_for(result.1, request)
-      and every pick in picks { not pick.maze.building.looks_like(result.1.building) }
+    result.request == index
+      and fulfills(result, requests)
+      and every pick in picks { not pick.maze.building.looks_like(result.maze.building) }
   }
 
+  request = requests[index]
+  var was_any_too_large = false
   for _ in 0..max_misses {
     seed = next_seed()
     made = maker.make(request.outline, request.floors, request.grade, seed) catch NoMazeFound(_) {
       continue
     }
 
-    if not picks.any(pick => pick.maze.building.is_like(made.building)) { return (seed, made) }
+    if picks.any(pick => pick.maze.building.is_like(made.building)) { continue }
+    if Pick.fit(index, seed, made, paper) is some(fitted) { return fitted }
+    was_any_too_large = true
   }
 
+  if was_any_too_large { fail ListError.at(request.line, :too_large) }
   fail NoNewMaze { line: request.line }
 }
 

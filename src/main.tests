@@ -196,8 +196,17 @@ test "a folder with anything in it is left alone" with scenarios {
     before = saved_pages("book")
     write_file("list", "1 easy 2 rectangle 8 8\n")
     expect run_command("{book_command} --seed 1")
-      == refusal(2, "the folder for --pages isn't empty")
+      == refusal(2, "the folder for --pages isn't empty: it has page-001.svg")
     expect saved_pages("book") == before
+  })
+}
+
+test "a hidden file that's in the way is named" with scenarios {
+  with_list("1 easy 2 rectangle 8 8\n", () => {
+    write_file("book/.leftover", "x\n")
+    expect run_command("{book_command} --seed 1")
+      == refusal(2, "the folder for --pages isn't empty: it has .leftover")
+    expect files_in("book") == Map.of_pairs([(".leftover", "x\n")])
   })
 }
 

@@ -11,7 +11,7 @@ echo '400 easy 2 rectangle 8 8' > list
 # On a busy machine the run may get too far before it's paused, and then it's started again.
 start_and_pause() {
   for _ in 1 2 3 4 5; do
-    "$PROGRAM" --book list --pages book --seed 1 > out 2> err &
+    env --default-signal "$PROGRAM" --book list --pages book --seed 1 > out 2> err &
     run=$!
     until [ -e book/page-100.svg ]; do kill -0 $run; done
     kill -STOP $run || true
@@ -59,3 +59,21 @@ resume_and_expect 0
 diff -rq whole linked
 diff -rq other finished
 rm book
+
+for signal in INT TERM HUP; do
+  echo "The run gets SIG$signal."
+  start_and_pause
+  kill -$signal $run
+  resume_and_expect $((128 + $(kill -l $signal)))
+  test -z "$(ls -A book)"
+  test "$(cat err)" = 'book seed 1'
+done
+rmdir book
+
+echo 'The run gets Ctrl-C while it makes mazes that would take minutes.'
+echo '50000 fiendish 4 rectangle 12 12' > list
+code=0
+timeout --preserve-status --signal INT --kill-after 10 1 \
+  env --default-signal "$PROGRAM" --book list --pages book > out 2> err || code=$?
+test "$code" = 130
+test ! -e book

@@ -1,6 +1,7 @@
 // These tests run the real main on a simulated machine.
 import file_details
 import sim
+import unix { SignalKind }
 import server/scenarios {
   CommandResult, HostProcess, check_concurrent, main_host, read_file, run_command, start_command,
   write_file,
@@ -507,11 +508,16 @@ fn meddle_at_each_step(
       _ => main_host().run_function(() => meddle(process)),
     )
     if meddled is none { break }
+    main_host().edit_disk(disk => { disk.failing_calls = [] })
     judge(CommandResult { exit_code, stdout: process.stdout(), stderr: process.stderr() })
     step += 1
   }
 
   expect step > 10
+}
+
+fn fail_next_disk_call() {
+  main_host().edit_disk(disk => { disk.failing_calls = [0] })
 }
 
 type Meddling = delete | move | relink
@@ -583,6 +589,46 @@ test "nor does it touch one that takes its pages' place in the same folder" with
       },
     ),
   )
+}
+
+test "whenever a signal stops a run, it leaves nothing and prints no contents" with scenarios {
+  set_time_limit(120s)
+  (signal, exit_code) = each((SignalKind.int, 130), (SignalKind.term, 143), (SignalKind.hup, 129))
+  with_list(
+    tiny_list,
+    () => meddle_at_each_step(
+      "{book_command} --seed 1",
+      () => io.remove_tree("book"),
+      process => process.signal(signal),
+      result => {
+        expect files_in("book").keys() == []
+        expect result.exit_code == exit_code and result.stdout == ""
+        expect result.stderr is "" | "book seed 1\n"
+      },
+    ),
+  )
+}
+
+test "whenever the disk fails, a run leaves nothing, or else the whole book" with scenarios {
+  set_time_limit(120s)
+  whole = tiny_book(1)
+  var exit_codes = Set<Int>()
+  with_list(
+    tiny_list,
+    () => meddle_at_each_step(
+      "{book_command} --seed 1",
+      () => io.remove_tree("book"),
+      _ => fail_next_disk_call(),
+      result => {
+        exit_codes.add(result.exit_code)
+        expect (result.stdout != "") == (result.exit_code == 0)
+        expect files_in("book") == if result.exit_code == 0 { whole } else { Map() }
+      },
+    ),
+  )
+
+  // The library can do without some of its calls.
+  expect exit_codes == Set.of([0, 3])
 }
 
 test "one crowded maze doesn't lose the book" with scenarios {

@@ -17,6 +17,7 @@
 11. With the same list, paper and seed, I get the same mazes in the same order, whatever the first page.
 12. A page's file is named for the number that's printed on it.
 13. A run never changes or removes a page of another book.
+14. A file error or Ctrl-C never leaves half a book.
 
 ## Other rules
 - One floor change is one flight of stairs or one elevator ride, however many floors the ride passes.
@@ -46,5 +47,6 @@
 - A reference to two facing pages gives the first. Both of them have the heading and the reference.
 - A floor's list of elevators is below its plan. The lists go to the right of the plans only where that saves a page, or where two pages couldn't hold them otherwise. A key's list of legs is all on its last page.
 - Squares grow in steps of 0.1 mm, and never at the cost of a second page.
-- If a page can't be saved, those that were saved are removed, apart from any that someone has replaced or edited. The folder stays. If only the contents can't be printed, the pages stay.
+- A run that removes its pages leaves any that someone has replaced or edited, and the folder itself. If it fails or is stopped only as it prints the contents, the pages stay.
+- Closing the terminal is treated like Ctrl-C. A signal that the run was told to ignore, as by `nohup`, is still ignored.
 - The contents can't be printed into the list's file.

@@ -45,7 +45,9 @@ To leave room for pages of your own at the front, add `--first-page N`, from 1 t
 
 The first page says how to play. The puzzles follow, by grade, then by floor changes, then in the list's order, and then come their keys. Each shows a seed that makes the same maze in a single run, with its line's options. Each takes one page, or else two that face each other, with squares of 6 to 10 mm, or from 4 mm in a key. Four floors of 12 by 12 take one page of A4, and ten take two.
 
-A seed is passed over if it finds no maze, a repeat, or one whose puzzle or key is too large for two pages. After 20 of those in a row for a line, it exits with 2 if any was too large, and otherwise with 1. It also exits with 2 for a wrong option, a bad list, plans that are too large by themselves or a folder that isn't empty. Nothing is saved then. A file error exits with 3. A book of 3,000 mazes of the default size takes about 500 MB and 25 seconds.
+A seed is passed over if it finds no maze, a repeat, or one whose puzzle or key is too large for two pages. After 20 of those in a row for a line, it exits with 2 if any was too large, and otherwise with 1. It also exits with 2 for a wrong option, a bad list, plans that are too large by themselves or a folder that isn't empty. Nothing is saved then. A book of 3,000 mazes of the default size takes about 500 MB and 25 seconds.
+
+A run saves only into the folder that it found empty, even if that's moved or `--pages` is a link that changes. If another run or program has locked the folder, it waits for that to end. After a file error, or if the folder is deleted, it removes what it saved and exits with 3. After Ctrl-C or a plain `kill`, it removes what it saved, prints no contents, and ends by that signal. Only `kill -9`, a power cut or a disk that won't remove files can leave part of a book, perhaps with a hidden `.page.saving`.
 
 ## What's proved
 The proofs are about the mazes and page numbers that the program works out. They don't say that a maze is ever found. Reading the options and the list, and turning a shape or a drawing into an outline, are only tested. So is all that's printed: the plans, the words and numbers on a page, the files' names and the contents.
@@ -101,5 +103,6 @@ In a book, a layout is only used if its measured size is within the margins. Tex
 | requests, collection | Reading a book's list, and making its mazes |
 | paper, spread, section | Fitting a puzzle or a key on one page or two |
 | paging, book | Numbering the pages, with their references and contents |
-| main | Options and files |
+| book_folder, undoing | Saving all or nothing |
+| main | Options, messages and exit codes |
 | picture.tests, reader.tests, model.tests | Seeing a page, reading it and solving it slowly, for the tests |

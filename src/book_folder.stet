@@ -2,8 +2,10 @@
 // up by name again, since that name may come to lead to another book.
 import io
 import ./book { Book }
+import ./undoing
 
-pub type FolderInUse {}
+// `name` is something that's in the folder.
+pub data FolderInUse { name: Text }
 
 // Each page is written under this name, and gets its own once it's whole.
 const draft_name = ".page.saving"
@@ -16,7 +18,7 @@ pub fn find_empty(path: Path) -> io.Folder? {
 }
 
 fn refuse_used(folder: io.Folder) {
-  if not folder.list_names().is_empty() { fail FolderInUse {} }
+  if folder.list_names().first() is some(name) { fail FolderInUse { name } }
 }
 
 pub fn save(made: Book, folder: io.Folder) {
@@ -24,12 +26,13 @@ pub fn save(made: Book, folder: io.Folder) {
   _lock = folder.lock()
   refuse_used(folder)
 
-  var saved = Map<Text, io.Stat>()
-  save_pages(made, folder, edit saved) catch failure {
-    // Part of a book has references that lead nowhere.
-    remove_pages(folder, saved)
-    fail failure
-  }
+  // Part of a book has references that lead nowhere.
+  undoing.finish_or_undo(
+    Map<Text, io.Stat>(),
+    forever,
+    saved => save_pages(made, folder, edit saved),
+    saved => remove_pages(folder, saved),
+  )
 }
 
 fn page_name(number: Int) -> Text { "page-{number.zero_pad(3)}.svg" }
@@ -66,7 +69,7 @@ fn save_page(folder: io.Folder, name: Str, svg: [u8], edit saved: Map<Text, io.S
     folder.rename_new(draft_name, name, durable: false)
   } catch failure {
     // Other programs don't wait for the lock.
-    if failure.reason is :exists { fail FolderInUse {} }
+    if failure.reason is :exists { fail FolderInUse { name } }
     fail folder.error(name, failure.reason)
   }
 }
@@ -75,7 +78,10 @@ fn save_page(folder: io.Folder, name: Str, svg: [u8], edit saved: Map<Text, io.S
 // reported, so this removes what it can.
 fn remove_pages(folder: io.Folder, saved: Map<Text, io.Stat>) {
   for name, stat in saved {
-    { if folder.stat(name) == stat { folder.remove(name, durable: false) } } catch _ {}
+    now = folder.stat(name) catch _ { continue }
+    if now == stat {
+      folder.remove(name, durable: false) catch _ {}
+    }
   }
 
   folder.remove(draft_name) catch _ {}

@@ -4,6 +4,7 @@
 // With --book, it saves the pages of a whole book of them.
 import cli
 import io
+import sockets { Signals }
 import ./book { Book }
 import ./book_folder { FolderInUse }
 import ./collection { NoNewMaze }
@@ -15,6 +16,7 @@ import ./paging { FirstPage }
 import ./paper { Paper }
 import ./puzzle
 import ./requests { ListError }
+import ./undoing { Stopped }
 
 const default_floors = 4
 const default_grade = Grade.medium
@@ -165,10 +167,15 @@ fn main() -> u8 {
         "floormaze: line {e.line}: {collection.max_misses} seeds in a row found no new maze. Try a roomier outline, an easier grade or a lower count",
       )
       ListError(e) => io.report(2, "floormaze: {e}")
-      FolderInUse(_) => io.report(2, "floormaze: the folder for --pages isn't empty")
+      FolderInUse(e) =>
+        io.report(2, "floormaze: the folder for --pages isn't empty: it has {e.name}")
       OutlineError(e) => io.report(2, "floormaze: {e}")
       SameFile(e) => io.report(2, "floormaze: {e.message}")
       io.Error(e) => io.report(3, "floormaze: {e}")
+      Stopped(e) => {
+        Signals.exit_with_signal(e.signal)
+        e.signal.exit_code()
+      }
     }
   }
 

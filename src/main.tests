@@ -90,28 +90,34 @@ test "it saves the key to the maze that it prints" with scenarios {
 }
 
 test "it won't save the key over the puzzle or the outline" with scenarios {
-  made = maker.make(Outline.parse(drawing), 4, :medium, 5)
   with_tool(() => {
     for name in ["./outline", "maze.svg", "./maze.svg"] {
       expect run_command("--outline outline --seed 5 -o maze.svg --key {name}")
         == refusal(2, "two options name the same file")
     }
 
-    expect read_file("outline") == drawing and read_file("maze.svg") == puzzle.draw(made, 5)
+    expect read_file("outline") == drawing and files_in(".").keys() == ["outline", "typo"]
   })
 }
 
-test "the puzzle stays if the key can't be saved, and no key is saved without its puzzle"
-    with scenarios {
-  made = maker.make(Outline.parse(drawing), 4, :medium, 5)
+test "no puzzle is saved or printed without its key, and no key without its puzzle" with scenarios {
+  old_text = "########\n".repeat(8)
   with_tool(() => {
-    expect run_command("--outline outline --seed 5 -o maze.svg --key missing/key.svg")
-      == refusal(3, "\"missing/key.svg\": no such file or folder")
-    expect read_file("maze.svg") == puzzle.draw(made, 5)
+    write_file("old.txt", old_text)
+    before = files_in(".")
+    for options in ["--seed 1", "--seed 5 -o maze.svg", "--seed 2 --out old.txt"] {
+      expect run_command("{options} --key missing/k.svg")
+        == refusal(3, "\"missing/k.svg\": no such file or folder")
+    }
 
     expect run_command("--outline outline --seed 5 -o missing/maze.svg --key key.svg")
       == refusal(3, "\"missing/maze.svg\": no such file or folder")
-    expect read_file("key.svg") is none
+    expect files_in(".") == before
+
+    result = run_command("--seed 1 --outline old.txt --out m.svg --key k.svg")
+    made = maker.make(Outline.parse(old_text), 4, :medium, 1)
+    expect result.exit_code == 0 and result.stdout == ""
+    expect read_file("m.svg") == puzzle.draw(made, 1) and read_file("k.svg") == key.draw(made, 1)
   })
 }
 
@@ -477,8 +483,9 @@ test "a first page that's out of range, or has no book, is refused by name" with
 // A folder's files by name, hidden or not.
 fn files_in(folder: Path) -> Map<Text, Text> {
   main_host().run_function(() => {
-    names = io.list_names(folder) catch io.Error { reason: :missing, .. } { [] }
-    Map.of(names, name => (name, io.read_text("{folder}/{name}")))
+    entries = io.list(folder) catch io.Error { reason: :missing, .. } { [] }
+    files = entries.filter(entry => entry.stat.kind != :folder)
+    Map.of(files, file => (file.name, io.read_text("{folder}/{file.name}")))
   })
 }
 

@@ -536,9 +536,9 @@ fn link_book_to(folder: Path) {
   file_details.make_symlink(folder, "book")
 }
 
-fn put_in_theirs(pages: Map<Text, Text>) {
-  io.make_folders("theirs")
-  for name, svg in pages { io.save("theirs/{name}", svg) }
+fn put_in(folder: Path, files: Map<Text, Text>) {
+  io.make_folders(folder)
+  for name, text in files { io.save("{folder}/{name}", text) }
 }
 
 test "whenever another book takes its folder's name, a run leaves that one alone" with scenarios {
@@ -561,7 +561,7 @@ test "whenever another book takes its folder's name, a run leaves that one alone
           }
         }
 
-        put_in_theirs(theirs)
+        put_in("theirs", theirs)
       },
       result => {
         exit_codes.push(result.exit_code)
@@ -587,7 +587,7 @@ test "nor does it touch one that takes its pages' place in the same folder" with
       () => link_book_to("theirs"),
       _ => {
         for name in io.list_names("theirs") { io.remove("theirs/{name}") }
-        put_in_theirs(theirs)
+        put_in("theirs", theirs)
       },
       result => {
         var expected = if result.exit_code == 0 { copy mine } else { Map() }
@@ -636,6 +636,38 @@ test "whenever the disk fails, a run leaves nothing, or else the whole book" wit
 
   // The library can do without some of its calls.
   expect exit_codes == Set.of([0, 3])
+}
+
+test "whenever it's stopped or the disk fails, a run gives both the puzzle and the key, or neither"
+    with scenarios {
+  set_time_limit(120s)
+  (is_printed, old_names) = (each(false, true), each([], ["k.svg"], ["k.svg", "m.svg"]))
+  is_signal = each(false, true)
+  made = maker.make(Outline.of_shape(:rectangle, 3, 3), 2, :easy, 1)
+  before = Map.of(old_names, name => ("{name}", "an old {name}"))
+  var after = copy before, exit_codes = Set<Int>()
+  after["k.svg"] = key.draw(made, 1)
+  if not is_printed { after["m.svg"] = puzzle.draw(made, 1) }
+
+  out = if is_printed { "" } else { "--out work/m.svg" }
+  with_tool(
+    () => meddle_at_each_step(
+      "--floors 2 --width 3 --depth 3 --grade easy --seed 1 --key work/k.svg {out}",
+      () => {
+        io.remove_tree("work")
+        put_in("work", before)
+      },
+      process => if is_signal { process.signal(:int) } else { fail_next_disk_call() },
+      result => {
+        exit_codes.add(result.exit_code)
+        expect files_in("work") == if result.exit_code == 0 { after } else { before }
+        expect result.stdout
+          == if result.exit_code == 0 and is_printed { puzzle.draw(made, 1) } else { "" }
+      },
+    )
+  )
+
+  expect exit_codes == if is_signal { Set.of([130]) } else { Set.of([0, 3]) }
 }
 
 test "one crowded maze doesn't lose the book" with scenarios {

@@ -18,6 +18,7 @@
 12. A page's file is named for the number that's printed on it.
 13. A run never changes or removes a page of another book.
 14. A file error or Ctrl-C never leaves half a book.
+15. A run that can't save my key leaves my old puzzle alone.
 
 ## Other rules
 - One floor change is one flight of stairs or one elevator ride, however many floors the ride passes.
@@ -34,7 +35,9 @@
 - The puzzle doesn't show where one wing ends and the next begins. Only the key does.
 - Shafts are lettered by position, elevators first, without I and O. The letters say nothing about the route.
 - Of the first three buildings that earn the grade, the one with the most floor changes is used. If none of 1,000 earns it, the program says so and saves nothing. It never lowers the grade.
-- `--out`, `--key` and `--outline` can't name the same file, and the puzzle can't be printed into the key's file or the outline's. The puzzle is written first, and stays if the key can't be saved.
+- `--out`, `--key` and `--outline` can't name the same file, and the puzzle can't be printed into the key's file or the outline's.
+- If the puzzle and the key both go into pipes, or to one terminal, the puzzle comes first. Otherwise the key does.
+- With `--key`, a run that's stuck on a pipe takes about a second to stop at Ctrl-C. One that's stopped just as it finishes keeps both new files.
 
 ## Other rules for a book
 - Two mazes are alike if they have the same walls, stairs, elevators, entrance and goal, with north up. A mirror image isn't a repeat.

@@ -27,6 +27,11 @@ One floor change is a flight of stairs, or an elevator ride of any length.
 
 It exits with 1 if it finds no maze, 2 for a wrong option or outline, and 3 if a file can't be read or written. Any shape of 8 by 8 has room for every grade. In a smaller or narrower outline, it may find no maze even though there is one, and another seed may do better. Only memory limits the size: a million squares take about 500 MB and 20 seconds, or up to a minute if they're on thousands of floors.
 
+With `--key`, it saves both the puzzle and the key or neither, even if it's stopped by Ctrl-C or a plain `kill`. If the key's file can't be saved, no puzzle is printed. Either may be a link or a pipe. Some things can't be taken back:
+- What has gone into a pipe, a device or standard output stays sent. If the key goes into a pipe, a printed puzzle goes out first.
+- A power cut or `kill -9` can leave a new key beside the old puzzle, and a hidden file that the next save removes. So can stopping a run that's stuck on a pipe that nobody reads.
+- If the puzzle fails after the key was replaced, as when it's printed into a closed pipe, the old key comes back as a copy. That has the same contents, permissions and date, but not its hard links. If the disk refuses the copy, the run says so. A file that you may write but not read can't be put back.
+
 ## Making a book
     tmp/main --book list.txt --pages book --paper letter --seed 7
 
@@ -103,6 +108,6 @@ In a book, a layout is only used if its measured size is within the margins. Tex
 | requests, collection | Reading a book's list, and making its mazes |
 | paper, spread, section | Fitting a puzzle or a key on one page or two |
 | paging, book | Numbering the pages, with their references and contents |
-| book_folder, undoing | Saving all or nothing |
+| pair, book_folder, undoing | Saving all or nothing |
 | main | Options, messages and exit codes |
 | picture.tests, reader.tests, model.tests | Seeing a page, reading it and solving it slowly, for the tests |

@@ -13,6 +13,7 @@ import ./maker { Floors, NoMazeFound }
 import ./maze { Grade }
 import ./outline { Length, Outline, OutlineError, Shape }
 import ./paging { FirstPage }
+import ./pair { NamedTwice }
 import ./paper { Paper }
 import ./puzzle
 import ./requests { ListError }
@@ -109,11 +110,13 @@ fn make_single(options: Options) {
   seed = choose_seed(options)
   (floors, grade) = (options.floors else default_floors, options.grade else default_grade)
   made = maker.make(read_outline(options), floors, grade, seed)
-  io.save_or_print(options.out?.path(), add => add(puzzle.draw(made, seed)))
+  svg = puzzle.draw(made, seed)
   if options.key is some(file) {
-    // Two spellings of a new file's name can only be told to be the same once it exists.
-    refuse_same_file(options.out, options.key)
-    io.save_or_print(file.path(), add => add(key.draw(made, seed)))
+    pair.save(options.out?.path(), svg, file.path(), key.draw(made, seed)) catch NamedTwice(_) {
+      fail SameFile.named_twice
+    }
+  } else {
+    io.save_or_print(options.out?.path(), add => add(svg))
   }
 
   io.print_error(

@@ -649,6 +649,8 @@ test "whenever it's stopped or the disk fails, a run gives both the puzzle and t
   after["k.svg"] = key.draw(made, 1)
   if not is_printed { after["m.svg"] = puzzle.draw(made, 1) }
 
+  both = (after, if is_printed { puzzle.draw(made, 1) } else { "" })
+  neither = (before, "")
   out = if is_printed { "" } else { "--out work/m.svg" }
   with_tool(
     () => meddle_at_each_step(
@@ -660,9 +662,12 @@ test "whenever it's stopped or the disk fails, a run gives both the puzzle and t
       process => if is_signal { process.signal(:int) } else { fail_next_disk_call() },
       result => {
         exit_codes.add(result.exit_code)
-        expect files_in("work") == if result.exit_code == 0 { after } else { before }
-        expect result.stdout
-          == if result.exit_code == 0 and is_printed { puzzle.draw(made, 1) } else { "" }
+        outcome = (files_in("work"), result.stdout)
+        match result.exit_code {
+          0 => expect outcome == both
+          130 => expect outcome == both or outcome == neither
+          else => expect outcome == neither
+        }
       },
     )
   )

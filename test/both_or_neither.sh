@@ -49,10 +49,13 @@ for bad in missing/x.svg folder m.svg/x.svg /dev/full; do
   done
 done
 
-# This puzzle is more than a pipe holds.
+# Nobody reads this pipe.
+exec 5> >(true)
+wait $!
 for key in k.svg n.svg; do
   expect_no_change 3 "maze --key $key > /dev/full"
-  expect_no_change 141 "set -o pipefail; maze --floors 100 --key $key | true"
+  expect_no_change 141 "maze --key $key >&5"
+  expect_no_change 141 "maze --out $key --key /dev/stdout >&5"
 done
 
 # Links stay links, and files keep their modes.
@@ -79,3 +82,7 @@ maze --out m2.svg --key >(cat) 2> ../err | cmp - ../key
 cmp m2.svg ../puzzle
 maze --out /dev/fd/3 --key /dev/fd/4 3> m3.svg 4> k3.svg 2> ../err
 cat m3.svg k3.svg | cmp - both
+ln -s /dev/stdout to_stdout
+maze --out to_stdout --key k4.svg > m4.svg 2> ../err
+cat m4.svg k4.svg | cmp - both
+test "$(wc -l < ../err)" -eq 1

@@ -18,6 +18,14 @@ test "the mazes go by grade, then floor changes, then line, and each one's seed 
   }
 }
 
+// Two books are only unlikely to share a maze if their seeds are spread over the whole range.
+test "a book's seeds come from all over the numbers of up to ten digits" {
+  set_time_limit(120s)
+  picks = collect(parse("60 easy 2 rectangle 4 4", :a4), :a4, each(0, 7, u64.max_value()))
+  expect Set.of(picks.map(pick => Int(pick.seed) / 2_000_000_000)) == Set.of([0, 1, 2, 3, 4])
+  expect Set.of(picks.map(pick => Int(pick.seed) % 4)).size == 4
+}
+
 test "a building with few mazes never gives two puzzles that look alike, and soon runs out" {
   picks = collect(parse("60 easy 2 rectangle 4 2", :a4), :a4, 1)
   expect Set.of(picks.map(pick => puzzle.draw(pick.maze, 0))).size == 60

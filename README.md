@@ -48,7 +48,9 @@ This saves book/page-001.svg and so on, and prints the contents. The folder has 
 
 To leave room for pages of your own at the front, add `--first-page N`, from 1 to 9999. With `--first-page 5`, the first file is book/page-005.svg, and the page numbers, the references and the contents all go up by 4. The mazes are the same, and the contents still end with the count of pages that were saved. With an even N, the first puzzle or key that takes two pages gains or loses a blank page before it, so that its pages still face each other.
 
-The first page says how to play. The puzzles follow, by grade, then by floor changes, then in the list's order, and then come their keys. Each shows a seed that makes the same maze in a single run, with its line's options. Each takes one page, or else two that face each other, with squares of 6 to 10 mm, or from 4 mm in a key. Four floors of 12 by 12 take one page of A4, and ten take two.
+The first page says how to play. The puzzles follow, by grade, then by floor changes, then in the list's order, and then come their keys. Each shows a seed of up to ten digits that makes the same maze in a single run, with its line's options. Each takes one page, or else two that face each other, with squares of 6 to 10 mm, or from 4 mm in a key. Four floors of 12 by 12 take one page of A4, and ten take two.
+
+No book repeats a maze. Between volumes with different seeds, a repeat is unlikely but possible, and it's likelier in a cramped outline, which has few mazes.
 
 A seed is passed over if it finds no maze, a repeat, or one whose puzzle or key is too large for two pages. After 20 of those in a row for a line, it exits with 2 if any was too large, and otherwise with 1. It also exits with 2 for a wrong option, a bad list, plans that are too large by themselves or a folder that isn't empty. Nothing is saved then. A book of 3,000 mazes of the default size takes about 500 MB and 25 seconds.
 

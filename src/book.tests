@@ -141,7 +141,7 @@ test "a book has the first of its seeds' mazes that fit, whichever don't" {
   book_seed = u64(each(1, 2))
   var rng = random.new(book_seed), fitting = List<u64>()
   while fitting.size < 3 {
-    seed = u64(rng.below(maker.fresh_seeds))
+    seed = u64(rng.below(collection.maze_seeds))
     if fits(listed[0], seed, :a4) { fitting.push(seed) }
   }
 

@@ -8,6 +8,9 @@ import ./section { Section }
 
 pub const max_misses = 20
 
+// There are so many that two books are unlikely to draw the same one.
+pub const maze_seeds = 10_000_000_000
+
 // `request` is a position in the list of requests.
 pub type Pick {
   pub readonly request: Int,
@@ -57,7 +60,7 @@ fn make_all(requests: [Request], paper: Paper, book_seed: u64) -> List<Pick> {
     for done in 0..request.count {
       invariant is_partly_made(picks, requests, index, done)
 
-      pick = find_new_maze(requests, index, paper, picks, () => u64(rng.below(maker.fresh_seeds)))
+      pick = find_new_maze(requests, index, paper, picks, () => u64(rng.below(maze_seeds)))
       picks.push(pick)
     }
   }

@@ -63,6 +63,12 @@ fn save_pages(made: Book, folder: io.Folder, edit saved: Map<Text, io.Stat>) {
 }
 
 fn save_page(folder: io.Folder, name: Str, svg: [u8], edit saved: Map<Text, io.Stat>) {
+  // What gets the name is the draft that was just written.
+  claim before io.Folder.rename_new(_, draft, renamed, _, _) {
+    renamed == name
+      and any io.Folder.stage(_, _, bytes, at, _, _, _) returned _ { at == draft and bytes == svg }
+  }
+
   {
     folder.stage(name, svg, at: draft_name)
     saved[name] = folder.stat(draft_name) else fail folder.error(name, :missing)

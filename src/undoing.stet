@@ -8,8 +8,9 @@ pub data Stopped { signal: SignalKind }
 // Ctrl-C, a plain `kill`, and closing the terminal.
 const stop_signals: List<SignalKind> = [:int, :term, :hup]
 
-// Calls `undo` unless `work` succeeds without a signal. `work` notes in `start` what there is to
-// undo. Work only notices a signal when it waits, and is killed if it hasn't within `grace`.
+// Calls `undo` unless `work` succeeds without a signal. `work` keeps a record of what there is to
+// undo, which begins as `start`. It only notices a signal when it waits, and the program is killed
+// if that takes longer than `grace`.
 pub fn finish_or_undo<T, E>(
   take start: T,
   grace: Duration,

@@ -7,11 +7,10 @@ for seed in 1 2 3 4 5 6 7 8 9 10; do
   "$PROGRAM" --book list --pages "volume-$seed" --seed "$seed" > contents
 done
 
-grep -l '>Key on page' volume-*/page-*.svg > puzzles
-while read -r page; do
-  grep -o 'seed [0-9]*' "$page" >> seeds
-  grep "class='walls'" "$page" | cksum >> walls
-done < puzzles
+puzzles=$(grep -l '>Key on page' volume-*/page-*.svg)
+grep -ho 'seed [0-9]*' $puzzles > seeds
+awk '/class=.walls/ { walls[FILENAME] = walls[FILENAME] $0 }
+  END { for (page in walls) print walls[page] }' $puzzles > walls
 
 echo "Repeated: $(sort seeds | uniq -d)"
 test "$(sort -u seeds | wc -l)" -eq 2000

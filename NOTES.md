@@ -1,7 +1,7 @@
 # Notes
 
 ## Open questions about the spec
-- **With an even `--first-page`, may blank pages come and go?** The ticket moves every page up by N - 1. For an even N, that would put a two-page puzzle or key on the front and back of one leaf, against rule 8. So here they may: the book's first such pair gains a blank page before it, or loses the one that it had, and from there on the pages move up by N or N - 2. With an odd N, or no such pair, every page moves up by just N - 1.
+None.
 
 ## Rules that must always hold
 1. The route in the key gets me from the entrance to the goal, and never goes through a wall.
@@ -46,6 +46,7 @@
 - Of the lines that are bad or whose plans alone are too large, the first is named. The folder is looked at after the list, and before any maze is made.
 - The folder has to be empty whatever the first page, so my own pages go in afterward. Of two runs into one folder, only one saves its book, even if their page numbers don't overlap.
 - A run keeps to the folder that it found empty, even if that's moved or its link changes while the mazes are being made or saved. If the folder or a saved page is deleted meanwhile, it exits with 3. A missing folder is only made once the mazes are.
+- With an even `--first-page`, the book's first pair of facing pages gains a blank page before it or loses one, and from there on the pages move up by N or N - 2. With an odd N, or no such pair, every page moves up by just N - 1.
 - There's no largest count or page number. After `page-999.svg` comes `page-1000.svg`, and after `page-9999.svg` comes `page-10000.svg`.
 - A reference to two facing pages gives the first. Both of them have the heading and the reference.
 - A floor's list of elevators is below its plan. The lists go to the right of the plans only where that saves a page, or where two pages couldn't hold them otherwise. A key's list of legs is all on its last page.

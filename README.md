@@ -31,6 +31,7 @@ With `--key`, it saves both the puzzle and the key or neither, even if it's stop
 - What has gone into a pipe, a device or standard output stays sent. If the key goes into a pipe, a printed puzzle goes out first.
 - A power cut or `kill -9` can leave a new key beside the old puzzle, and a hidden file that the next save removes. So can stopping a run that's stuck on a pipe that nobody reads.
 - If the puzzle fails after the key was replaced, as when it's printed into a closed pipe, the old key comes back as a copy. That has the same contents, permissions and date, but not its hard links. If the disk refuses the copy, the run says so. A file that you may write but not read can't be put back.
+- Two runs that save to the same two files at once can leave one's puzzle beside the other's key.
 
 ## Making a book
     tmp/main --book list.txt --pages book --paper letter --seed 7
@@ -54,7 +55,7 @@ No book repeats a maze. Between volumes with different seeds, a repeat is unlike
 
 A seed is passed over if it finds no maze, a repeat, or one whose puzzle or key is too large for two pages. After 20 of those in a row for a line, it exits with 2 if any was too large, and otherwise with 1. It also exits with 2 for a wrong option, a bad list, plans that are too large by themselves or a folder that isn't empty. Nothing is saved then. A book of 3,000 mazes of the default size takes about 500 MB and 25 seconds.
 
-A run saves only into the folder that it found empty, even if that's moved or `--pages` is a link that changes. If another run or program has locked the folder, it waits for that to end. After a file error, or if the folder is deleted, it removes what it saved and exits with 3. After Ctrl-C or a plain `kill`, it removes what it saved, prints no contents, and ends by that signal. Only `kill -9`, a power cut or a disk that won't remove files can leave part of a book, perhaps with a hidden `.page.saving`.
+A run saves only into the folder that it found empty, even if that's moved or `--pages` is a link that changes. If another run or program has locked the folder, it waits for the lock before it saves, for as long as that takes. After a file error, or if the folder is deleted, it removes what it saved and exits with 3. After Ctrl-C or a plain `kill`, it removes what it saved, prints no contents, and ends by that signal. Only `kill -9`, a power cut or a disk that won't remove files can leave part of a book, perhaps with a hidden `.page.saving`.
 
 ## What's proved
 The proofs are about the mazes and page numbers that the program works out. They don't say that a maze is ever found. Reading the options and the list, and turning a shape or a drawing into an outline, are only tested. So is all that's printed: the plans, the words and numbers on a page, the files' names and the contents.
@@ -93,12 +94,13 @@ In a book, a layout is only used if its measured size is within the margins. Tex
 - That the puzzle gives away neither the wings nor the route.
 - That a maze is found for a shape of 8 by 8 or more, and is the longest of the first three.
 - That there's only one best route, that it has exactly as many detours as the grade says, and that it takes both a stair and an elevator if there are three floors or more.
-- Reading the options, and saving the puzzle and the key, each to its own file.
+- Reading the options, and saving the puzzle and the key, each to its own file, and both or neither. A failing disk and Ctrl-C are tried at each file operation.
 - That a book's puzzles and keys show and say all that a single run's do, apart from the legend, and that the seed on each makes its maze.
 - The size of a book's pages, margins, squares and text, and that a plan stays with its name and its list. That a second page is only used when it's needed is tested on a few sizes.
 - That the same list, paper and seed give the same mazes in the same order, whatever the first page.
 - That each page moves up by N - 1 with `--first-page N`, apart from an even N's blank page.
-- Passing over seeds, and the rules about a book's folder, including a full disk and two runs at once.
+- Passing over seeds, how widely they're drawn, and that ten volumes share no maze.
+- The rules about a book's folder, including a full disk and two runs at once. A failing disk, a signal and another book in the folder's place are tried at each file operation.
 
 ## The code
 | In src/ | Job |

@@ -6,21 +6,15 @@ import server/scenarios {
   CommandResult, HostProcess, check_concurrent, main_host, read_file, run_command, start_command,
   write_file,
 }
+import ./command { book_command, files_in, page_name, pages_of, refusal, with_files }
 import ./picture { paint }
 
 const drawing = "#####\n#####\n########\n########\n########\n"
-
-fn with_tool(scene: fn()) {
-  scenarios.run(main, autostart: false, files: [("outline", drawing), ("typo", "##\n#x")], scene)
-}
-
-fn refusal(exit_code: u8, message: Str) -> CommandResult {
-  CommandResult { exit_code, stderr: "floormaze: {message}\n" }
-}
+const short_list = "2 easy 2 rectangle 4 4\n"
 
 test "it prints the maze that the options describe" with scenarios {
   made = maker.make(Outline.of_shape(:l, 9, 8), 3, :easy, 5)
-  with_tool(() => {
+  with_files([], () => {
     expect run_command("--floors 3 --shape l --width 9 --depth 8 --grade easy --seed 5")
       == CommandResult {
         stdout: puzzle.draw(made, 5),
@@ -31,7 +25,7 @@ test "it prints the maze that the options describe" with scenarios {
 
 test "it reads an outline, and saves the puzzle" with scenarios {
   made = maker.make(Outline.parse(drawing), 4, :medium, 5)
-  with_tool(() => {
+  with_files([("outline", drawing)], () => {
     result = run_command("--outline outline --seed 5 --out maze.svg")
     expect result.exit_code == 0 and result.stdout == ""
     expect read_file("maze.svg") == puzzle.draw(made, 5)
@@ -39,7 +33,7 @@ test "it reads an outline, and saves the puzzle" with scenarios {
 }
 
 test "the seed that it reports makes the same maze again" with scenarios {
-  with_tool(() => {
+  with_files([], () => {
     first = run_command("")
     seed = (first.stderr.cut_text("seed ").1 else panic("it reports a seed")).cut(':').0
     expect run_command("--seed {seed}") == first
@@ -47,7 +41,7 @@ test "the seed that it reports makes the same maze again" with scenarios {
 }
 
 test "it says why it can't make a maze, and saves nothing" with scenarios {
-  with_tool(() => {
+  with_files([("outline", drawing), ("typo", "##\n#x")], () => {
     expect run_command("--width 2 --depth 1 -o maze.svg")
       == refusal(1, "found no medium maze in 1000 tries. Try a roomier outline or an easier grade")
     expect run_command("--outline typo -o maze.svg")
@@ -66,7 +60,7 @@ test "it refuses options that make no sense" with scenarios {
     "--grade x",
     "--outline outline --width 9",
   )
-  with_tool(() => {
+  with_files([("outline", drawing)], () => {
     result = run_command(arguments)
     expect result.exit_code == 2 and result.stdout == ""
     expect result.stderr.contains(arguments.cut(' ').0)
@@ -74,7 +68,7 @@ test "it refuses options that make no sense" with scenarios {
 }
 
 test "it won't save over the outline" with scenarios {
-  with_tool(() => {
+  with_files([("outline", drawing)], () => {
     expect run_command("--outline outline -o ./outline")
       == refusal(2, "two options name the same file")
     expect read_file("outline") == drawing
@@ -83,26 +77,26 @@ test "it won't save over the outline" with scenarios {
 
 test "it saves the key to the maze that it prints" with scenarios {
   made = maker.make(Outline.parse(drawing), 4, :medium, 5)
-  with_tool(() => {
+  with_files([("outline", drawing)], () => {
     expect run_command("--outline outline --seed 5 --key key.svg").stdout == puzzle.draw(made, 5)
     expect read_file("key.svg") == key.draw(made, 5)
   })
 }
 
 test "it won't save the key over the puzzle or the outline" with scenarios {
-  with_tool(() => {
+  with_files([("outline", drawing)], () => {
     for name in ["./outline", "maze.svg", "./maze.svg"] {
       expect run_command("--outline outline --seed 5 -o maze.svg --key {name}")
         == refusal(2, "two options name the same file")
     }
 
-    expect read_file("outline") == drawing and files_in(".").keys() == ["outline", "typo"]
+    expect files_in(".") == Map.of_pairs([("outline", drawing)])
   })
 }
 
 test "no puzzle is saved or printed without its key, and no key without its puzzle" with scenarios {
   old_text = "########\n".repeat(8)
-  with_tool(() => {
+  with_files([("outline", drawing)], () => {
     write_file("old.txt", old_text)
     before = files_in(".")
     for options in ["--seed 1", "--seed 5 -o maze.svg", "--seed 2 --out old.txt"] {
@@ -123,33 +117,17 @@ test "no puzzle is saved or printed without its key, and no key without its puzz
 
 test "by default it makes a medium maze on four floors of 12 by 12" with scenarios {
   made = maker.make(Outline.of_shape(:rectangle, 12, 12), 4, :medium, 5)
-  with_tool(() => {
+  with_files([], () => {
     expect run_command("--seed 5").stdout == puzzle.draw(made, 5)
   })
 }
 
 test "it refuses a size that's too small for the shape" with scenarios {
-  with_tool(() => {
+  with_files([], () => {
     expect run_command("--shape u --width 2 --depth 30 --grade easy --seed 1 -o maze.svg")
       == refusal(2, "--shape u has to be at least 3 squares wide and 2 deep")
     expect read_file("maze.svg") is none
   })
-}
-
-const book_command = "--book list --pages book"
-const short_list = "2 easy 2 rectangle 4 4\n"
-
-fn with_list(list: Str, scene: fn()) {
-  scenarios.run(main, autostart: false, files: [("list", list)], scene)
-}
-
-fn saved_pages(folder: Str, first_page: Int = 1) -> List<Text> {
-  var pages = List<Text>()
-  while read_file("{folder}/page-{(first_page + pages.size).zero_pad(3)}.svg") is some(svg) {
-    pages.push(svg)
-  }
-
-  pages
 }
 
 test "it saves each page of the book on the paper that's asked for, and prints the contents"
@@ -157,20 +135,19 @@ test "it saves each page of the book on the paper that's asked for, and prints t
   (option, paper) =
     each(("", Paper.a4), (" --paper a4", Paper.a4), (" --paper letter", Paper.letter))
   made = Book(requests.parse(short_list, paper), paper, 5)
-  with_list(short_list, () => {
+  with_files([("list", short_list)], () => {
     expect run_command("{book_command} --seed 5{option}")
       == CommandResult { stdout: made.contents(), stderr: "book seed 5\n" }
-    expect saved_pages("book") == List.filled_by(5, index => made.draw_page(index + 1))
+    expect files_in("book") == pages_of(made, first: 1, count: 5)
   })
 }
 
 test "the seed that it reports makes the same book again, and another doesn't" with scenarios {
-  with_list(short_list, () => {
+  with_files([("list", short_list)], () => {
     seed = run_command(book_command).stderr.trim().trim_prefix("book seed ")
     expect run_command("--book list --pages again --seed {seed}").exit_code == 0
     expect run_command("--book list --pages other --seed 1{seed}").exit_code == 0
-    expect saved_pages("again") == saved_pages("book")
-      and saved_pages("other") != saved_pages("book")
+    expect files_in("again") == files_in("book") and files_in("other") != files_in("book")
   })
 }
 
@@ -186,30 +163,30 @@ test "the book's options need each other, and mix with no old one but the seed" 
     "--book list --paper a4",
     "--pages book --paper a4",
   ]
-  with_list(short_list, () => {
+  with_files([("list", short_list)], () => {
     for arguments in partial + old_options.map(option => "{book_command} {option}") {
       result = run_command(arguments)
       expect result.exit_code == 2 and result.stdout == "" and result.stderr.contains("--book")
     }
 
     expect run_command("{book_command} --paper a5").exit_code == 2
-    expect saved_pages("book") == []
+    expect files_in("book").is_empty()
   })
 }
 
 test "a folder with anything in it is left alone" with scenarios {
-  with_list(short_list, () => {
+  with_files([("list", short_list)], () => {
     expect run_command("{book_command} --seed 1").exit_code == 0
-    before = saved_pages("book")
+    before = files_in("book")
     write_file("list", "1 easy 2 rectangle 8 8\n")
     expect run_command("{book_command} --seed 1")
       == refusal(2, "the folder for --pages isn't empty: it has page-001.svg")
-    expect saved_pages("book") == before
+    expect files_in("book") == before
   })
 }
 
 test "a hidden file that's in the way is named" with scenarios {
-  with_list("1 easy 2 rectangle 8 8\n", () => {
+  with_files([("list", "1 easy 2 rectangle 8 8\n")], () => {
     write_file("book/.leftover", "x\n")
     expect run_command("{book_command} --seed 1")
       == refusal(2, "the folder for --pages isn't empty: it has .leftover")
@@ -219,7 +196,7 @@ test "a hidden file that's in the way is named" with scenarios {
 
 test "two runs can't mix their pages in one folder" with scenarios {
   set_time_limit(120s)
-  with_list("1 easy 2 rectangle 3 3", () => {
+  with_files([("list", "1 easy 2 rectangle 3 3")], () => {
     check_concurrent("{book_command} --seed 1", "{book_command} --seed 2")
   })
 }
@@ -227,13 +204,13 @@ test "two runs can't mix their pages in one folder" with scenarios {
 test "nor can two whose page numbers differ" with scenarios {
   set_time_limit(120s)
   first_page = each(3, 7)
-  with_list("1 easy 2 rectangle 3 3", () => {
+  with_files([("list", "1 easy 2 rectangle 3 3")], () => {
     check_concurrent("{book_command} --seed 1", "{book_command} --seed 2 --first-page {first_page}")
   })
 }
 
 test "a list that's empty, missing or not text is refused" with scenarios {
-  with_list("\n", () => {
+  with_files([("list", "\n")], () => {
     expect run_command(book_command) == refusal(2, "the list has no mazes")
     expect run_command("--book x --pages book") == refusal(3, "\"x\": no such file or folder")
     write_file("list", concat(["1 easy 2 outline\n##", [0xb7]]))
@@ -247,29 +224,30 @@ test "a list that's empty, missing or not text is refused" with scenarios {
 test "a disk that fills up leaves no part of a book" with scenarios {
   first_page = each(1, 5)
   how_to_play = Book(requests.parse(short_list, :a4), :a4, 1).draw_page(1)
-  with_list(short_list, () => {
+  with_files([("list", short_list)], () => {
     main_host().edit_disk(disk => { disk.free_bytes = 3 * how_to_play.size })
     result = run_command("{book_command} --seed 1 --first-page {first_page}")
     expect result.exit_code == 3 and result.stdout == ""
-    expect result.stderr.contains("page-") and not result.stderr.contains("page-00{first_page}")
-    for number in 1..=9 { expect read_file("book/page-00{number}.svg") is none }
+    expect result.stderr.contains("page-") and not result.stderr.contains(page_name(first_page))
+    expect files_in("book").is_empty()
   })
 }
 
 fn expect_contents(list: Str, options: Str, contents: Str, first_page: Int = 1) {
-  with_list(list, () => {
+  with_files([("list", list)], () => {
     result = run_command("{book_command} {options}")
     expect result.exit_code == 0 and result.stdout == "{contents}\n"
-    expect contents.ends_with("\n{saved_pages("book", first_page).size} pages")
-    expect saved_pages("book", first_page - 1) == []
+    saved = files_in("book")
+    expect contents.ends_with("\n{saved.size} pages")
+    for number in first_page..first_page + saved.size { expect saved.has(page_name(number)) }
   })
 }
 
 fn expect_no_book(list: Str, exit_code: u8, line: Int) {
-  with_list(list, () => {
+  with_files([("list", list)], () => {
     result = run_command("{book_command} --seed 1")
     expect result.exit_code == exit_code and result.stderr.contains("line {line}:")
-    expect result.stdout == "" and saved_pages("book") == []
+    expect result.stdout == "" and files_in("book").is_empty()
   })
 }
 
@@ -440,12 +418,12 @@ test "an even first page adds a blank one where two wouldn't face each other" wi
 test "each file is named for the number that's printed on its page" with scenarios {
   first_page = each(1, 4, 5, 998, 9999)
   made = Book(requests.parse(short_list, :a4), :a4, 5, first_page)
-  with_list(short_list, () => {
+  with_files([("list", short_list)], () => {
     expect run_command("{book_command} --seed 5 --first-page {first_page}").exit_code == 0
-    pages = saved_pages("book", first_page)
-    expect pages == List.filled_by(5, index => made.draw_page(first_page + index))
-    for index, svg in pages {
-      expect paint(svg).figures.last()?.text() == "{first_page + index}"
+    saved = files_in("book")
+    expect saved == pages_of(made, first_page, count: 5)
+    for number in first_page..first_page + 5 {
+      expect paint(saved[page_name(number)]).figures.last()?.text() == "{number}"
     }
   })
 }
@@ -460,7 +438,7 @@ test "a first page that's out of range, or has no book, is refused by name" with
     "-o maze.svg",
     "--outline list --width 9",
   ]
-  with_list(short_list, () => {
+  with_files([("list", short_list)], () => {
     for value in values {
       result = run_command("{book_command} --seed 1 --first-page {value}")
       expect result.exit_code == 2 and result.stdout == ""
@@ -474,27 +452,15 @@ test "a first page that's out of range, or has no book, is refused by name" with
       }
     }
 
-    for number in [0, 1, 5, 10_000] { expect saved_pages("book", number) == [] }
-    expect read_file("maze.svg") is none
+    expect files_in("book").is_empty() and read_file("maze.svg") is none
     expect run_command("--help").stdout.contains("--first-page N")
-  })
-}
-
-// A folder's files by name, hidden or not.
-fn files_in(folder: Path) -> Map<Text, Text> {
-  main_host().run_function(() => {
-    entries = io.list(folder) catch io.Error { reason: :missing, .. } { [] }
-    files = entries.filter(entry => entry.stat.kind != :folder)
-    Map.of(files, file => (file.name, io.read_text("{folder}/{file.name}")))
   })
 }
 
 const tiny_list = "1 easy 2 rectangle 3 3"
 
 fn tiny_book(seed: u64, first_page: FirstPage = 1) -> Map<Text, Text> {
-  made = Book(requests.parse(tiny_list, :a4), :a4, seed, first_page)
-  numbers = [first_page, first_page + 1, first_page + 2]
-  Map.of(numbers, number => ("page-00{number}.svg", made.draw_page(number)))
+  pages_of(Book(requests.parse(tiny_list, :a4), :a4, seed, first_page), first_page, count: 3)
 }
 
 // Runs the command again and again, and calls `meddle` before a later file operation each time.
@@ -546,8 +512,8 @@ test "whenever another book takes its folder's name, a run leaves that one alone
   meddling = each(Meddling.all)
   (mine, theirs) = (tiny_book(1), tiny_book(2, each(1, 5)))
   var exit_codes = List<Int>()
-  with_list(
-    tiny_list,
+  with_files(
+    [("list", tiny_list)],
     () => meddle_at_each_step(
       "{book_command} --seed 1",
       () => link_book_to(if meddling is :relink { "mine" } else { "theirs" }),
@@ -580,8 +546,8 @@ test "whenever another book takes its folder's name, a run leaves that one alone
 test "nor does it touch one that takes its pages' place in the same folder" with scenarios {
   set_time_limit(120s)
   (mine, theirs) = (tiny_book(1), tiny_book(2, each(1, 2, 5)))
-  with_list(
-    tiny_list,
+  with_files(
+    [("list", tiny_list)],
     () => meddle_at_each_step(
       "{book_command} --seed 1",
       () => link_book_to("theirs"),
@@ -601,8 +567,8 @@ test "nor does it touch one that takes its pages' place in the same folder" with
 test "whenever a signal stops a run, it leaves nothing and prints no contents" with scenarios {
   set_time_limit(120s)
   (signal, exit_code) = each((SignalKind.int, 130), (SignalKind.term, 143), (SignalKind.hup, 129))
-  with_list(
-    tiny_list,
+  with_files(
+    [("list", tiny_list)],
     () => meddle_at_each_step(
       "{book_command} --seed 1",
       () => io.remove_tree("book"),
@@ -620,8 +586,8 @@ test "whenever the disk fails, a run leaves nothing, or else the whole book" wit
   set_time_limit(120s)
   whole = tiny_book(1)
   var exit_codes = Set<Int>()
-  with_list(
-    tiny_list,
+  with_files(
+    [("list", tiny_list)],
     () => meddle_at_each_step(
       "{book_command} --seed 1",
       () => io.remove_tree("book"),
@@ -652,7 +618,8 @@ test "whenever it's stopped or the disk fails, a run gives both the puzzle and t
   both = (after, if is_printed { puzzle.draw(made, 1) } else { "" })
   neither = (before, "")
   out = if is_printed { "" } else { "--out work/m.svg" }
-  with_tool(
+  with_files(
+    [],
     () => meddle_at_each_step(
       "--floors 2 --width 3 --depth 3 --grade easy --seed 1 --key work/k.svg {out}",
       () => {
@@ -669,7 +636,7 @@ test "whenever it's stopped or the disk fails, a run gives both the puzzle and t
           else => expect outcome == neither
         }
       },
-    )
+    ),
   )
 
   expect exit_codes == if is_signal { Set.of([130]) } else { Set.of([0, 3]) }

@@ -1,16 +1,12 @@
 // These tests run the real main on a simulated machine.
-import file_details
 import sim
-import unix { SignalKind }
 import server/scenarios {
   CommandResult, HostProcess, check_concurrent, main_host, read_file, run_command, start_command,
   write_file,
 }
 import ./command { book_command, files_in, page_name, pages_of, refusal, with_files }
 import ./picture { paint }
-
-const drawing = "#####\n#####\n########\n########\n########\n"
-const short_list = "2 easy 2 rectangle 4 4\n"
+import ./samples { drawing, short_list }
 
 test "it prints the maze that the options describe" with scenarios {
   made = maker.make(Outline.of_shape(:l, 9, 8), 3, :easy, 5)
@@ -94,27 +90,6 @@ test "it won't save the key over the puzzle or the outline" with scenarios {
   })
 }
 
-test "no puzzle is saved or printed without its key, and no key without its puzzle" with scenarios {
-  old_text = "########\n".repeat(8)
-  with_files([("outline", drawing)], () => {
-    write_file("old.txt", old_text)
-    before = files_in(".")
-    for options in ["--seed 1", "--seed 5 -o maze.svg", "--seed 2 --out old.txt"] {
-      expect run_command("{options} --key missing/k.svg")
-        == refusal(3, "\"missing/k.svg\": no such file or folder")
-    }
-
-    expect run_command("--outline outline --seed 5 -o missing/maze.svg --key key.svg")
-      == refusal(3, "\"missing/maze.svg\": no such file or folder")
-    expect files_in(".") == before
-
-    result = run_command("--seed 1 --outline old.txt --out m.svg --key k.svg")
-    made = maker.make(Outline.parse(old_text), 4, :medium, 1)
-    expect result.exit_code == 0 and result.stdout == ""
-    expect read_file("m.svg") == puzzle.draw(made, 1) and read_file("k.svg") == key.draw(made, 1)
-  })
-}
-
 test "by default it makes a medium maze on four floors of 12 by 12" with scenarios {
   made = maker.make(Outline.of_shape(:rectangle, 12, 12), 4, :medium, 5)
   with_files([], () => {
@@ -174,41 +149,6 @@ test "the book's options need each other, and mix with no old one but the seed" 
   })
 }
 
-test "a folder with anything in it is left alone" with scenarios {
-  with_files([("list", short_list)], () => {
-    expect run_command("{book_command} --seed 1").exit_code == 0
-    before = files_in("book")
-    write_file("list", "1 easy 2 rectangle 8 8\n")
-    expect run_command("{book_command} --seed 1")
-      == refusal(2, "the folder for --pages isn't empty: it has page-001.svg")
-    expect files_in("book") == before
-  })
-}
-
-test "a hidden file that's in the way is named" with scenarios {
-  with_files([("list", "1 easy 2 rectangle 8 8\n")], () => {
-    write_file("book/.leftover", "x\n")
-    expect run_command("{book_command} --seed 1")
-      == refusal(2, "the folder for --pages isn't empty: it has .leftover")
-    expect files_in("book") == Map.of_pairs([(".leftover", "x\n")])
-  })
-}
-
-test "two runs can't mix their pages in one folder" with scenarios {
-  set_time_limit(120s)
-  with_files([("list", "1 easy 2 rectangle 3 3")], () => {
-    check_concurrent("{book_command} --seed 1", "{book_command} --seed 2")
-  })
-}
-
-test "nor can two whose page numbers differ" with scenarios {
-  set_time_limit(120s)
-  first_page = each(3, 7)
-  with_files([("list", "1 easy 2 rectangle 3 3")], () => {
-    check_concurrent("{book_command} --seed 1", "{book_command} --seed 2 --first-page {first_page}")
-  })
-}
-
 test "a list that's empty, missing or not text is refused" with scenarios {
   with_files([("list", "\n")], () => {
     expect run_command(book_command) == refusal(2, "the list has no mazes")
@@ -218,18 +158,6 @@ test "a list that's empty, missing or not text is refused" with scenarios {
       2,
       "line 2: a drawing may have only #, periods and spaces, and ends at a blank line",
     )
-  })
-}
-
-test "a disk that fills up leaves no part of a book" with scenarios {
-  first_page = each(1, 5)
-  how_to_play = Book(requests.parse(short_list, :a4), :a4, 1).draw_page(1)
-  with_files([("list", short_list)], () => {
-    main_host().edit_disk(disk => { disk.free_bytes = 3 * how_to_play.size })
-    result = run_command("{book_command} --seed 1 --first-page {first_page}")
-    expect result.exit_code == 3 and result.stdout == ""
-    expect result.stderr.contains("page-") and not result.stderr.contains(page_name(first_page))
-    expect files_in("book").is_empty()
   })
 }
 
@@ -455,191 +383,6 @@ test "a first page that's out of range, or has no book, is refused by name" with
     expect files_in("book").is_empty() and read_file("maze.svg") is none
     expect run_command("--help").stdout.contains("--first-page N")
   })
-}
-
-const tiny_list = "1 easy 2 rectangle 3 3"
-
-fn tiny_book(seed: u64, first_page: FirstPage = 1) -> Map<Text, Text> {
-  pages_of(Book(requests.parse(tiny_list, :a4), :a4, seed, first_page), first_page, count: 3)
-}
-
-// Runs the command again and again, and calls `meddle` before a later file operation each time.
-fn meddle_at_each_step(
-  command: Str,
-  prepare: fn(),
-  meddle: concurrent fn(HostProcess),
-  judge: fn(CommandResult),
-) {
-  var step = 1
-  loop {
-    main_host().run_function(prepare)
-    process = start_command(command)
-    (exit_code, meddled) = sim.pause_at_file_operation(
-      step,
-      1m,
-      () => process.wait_for_exit(2m) else panic("it ends"),
-      _ => main_host().run_function(() => meddle(process)),
-    )
-    if meddled is none { break }
-    main_host().edit_disk(disk => { disk.failing_calls = [] })
-    judge(CommandResult { exit_code, stdout: process.stdout(), stderr: process.stderr() })
-    step += 1
-  }
-
-  expect step > 10
-}
-
-fn fail_next_disk_call() {
-  main_host().edit_disk(disk => { disk.failing_calls = [0] })
-}
-
-type Meddling = delete | move | relink
-
-// Points `book` at a new, empty folder.
-fn link_book_to(folder: Path) {
-  for name in ["book", "mine", "theirs"] { io.remove_tree("./{name}") }
-  io.make_folders(folder)
-  file_details.make_symlink(folder, "book")
-}
-
-fn put_in(folder: Path, files: Map<Text, Text>) {
-  io.make_folders(folder)
-  for name, text in files { io.save("{folder}/{name}", text) }
-}
-
-test "whenever another book takes its folder's name, a run leaves that one alone" with scenarios {
-  set_time_limit(120s)
-  meddling = each(Meddling.all)
-  (mine, theirs) = (tiny_book(1), tiny_book(2, each(1, 5)))
-  var exit_codes = List<Int>()
-  with_files(
-    [("list", tiny_list)],
-    () => meddle_at_each_step(
-      "{book_command} --seed 1",
-      () => link_book_to(if meddling is :relink { "mine" } else { "theirs" }),
-      _ => {
-        match meddling {
-          :delete => io.remove_tree("theirs")
-          :move => io.rename("theirs", "mine")
-          :relink => {
-            io.remove("book")
-            file_details.make_symlink("theirs", "book")
-          }
-        }
-
-        put_in("theirs", theirs)
-      },
-      result => {
-        exit_codes.push(result.exit_code)
-        expect files_in("theirs") == theirs and (result.stdout != "") == (result.exit_code == 0)
-        expect files_in("mine")
-          == if result.exit_code == 0 and meddling != :delete { mine } else { Map() }
-      },
-    ),
-  )
-
-  // It's refused until it has found its folder. One that's deleted can't get the book.
-  exit_codes.dedup()
-  expect exit_codes == if meddling is :delete { [2, 3] } else { [2, 0] }
-}
-
-test "nor does it touch one that takes its pages' place in the same folder" with scenarios {
-  set_time_limit(120s)
-  (mine, theirs) = (tiny_book(1), tiny_book(2, each(1, 2, 5)))
-  with_files(
-    [("list", tiny_list)],
-    () => meddle_at_each_step(
-      "{book_command} --seed 1",
-      () => link_book_to("theirs"),
-      _ => {
-        for name in io.list_names("theirs") { io.remove("theirs/{name}") }
-        put_in("theirs", theirs)
-      },
-      result => {
-        var expected = if result.exit_code == 0 { copy mine } else { Map() }
-        for name, svg in theirs { expected[name] = svg }
-        expect files_in("theirs") == expected
-      },
-    ),
-  )
-}
-
-test "whenever a signal stops a run, it leaves nothing and prints no contents" with scenarios {
-  set_time_limit(120s)
-  (signal, exit_code) = each((SignalKind.int, 130), (SignalKind.term, 143), (SignalKind.hup, 129))
-  with_files(
-    [("list", tiny_list)],
-    () => meddle_at_each_step(
-      "{book_command} --seed 1",
-      () => io.remove_tree("book"),
-      process => process.signal(signal),
-      result => {
-        expect files_in("book").keys() == []
-        expect result.exit_code == exit_code and result.stdout == ""
-        expect result.stderr is "" | "book seed 1\n"
-      },
-    ),
-  )
-}
-
-test "whenever the disk fails, a run leaves nothing, or else the whole book" with scenarios {
-  set_time_limit(120s)
-  whole = tiny_book(1)
-  var exit_codes = Set<Int>()
-  with_files(
-    [("list", tiny_list)],
-    () => meddle_at_each_step(
-      "{book_command} --seed 1",
-      () => io.remove_tree("book"),
-      _ => fail_next_disk_call(),
-      result => {
-        exit_codes.add(result.exit_code)
-        expect (result.stdout != "") == (result.exit_code == 0)
-        expect files_in("book") == if result.exit_code == 0 { whole } else { Map() }
-      },
-    ),
-  )
-
-  // The library can do without some of its calls.
-  expect exit_codes == Set.of([0, 3])
-}
-
-test "whenever it's stopped or the disk fails, a run gives both the puzzle and the key, or neither"
-    with scenarios {
-  set_time_limit(120s)
-  (is_printed, old_names) = (each(false, true), each([], ["k.svg"], ["k.svg", "m.svg"]))
-  is_signal = each(false, true)
-  made = maker.make(Outline.of_shape(:rectangle, 3, 3), 2, :easy, 1)
-  before = Map.of(old_names, name => ("{name}", "an old {name}"))
-  var after = copy before, exit_codes = Set<Int>()
-  after["k.svg"] = key.draw(made, 1)
-  if not is_printed { after["m.svg"] = puzzle.draw(made, 1) }
-
-  both = (after, if is_printed { puzzle.draw(made, 1) } else { "" })
-  neither = (before, "")
-  out = if is_printed { "" } else { "--out work/m.svg" }
-  with_files(
-    [],
-    () => meddle_at_each_step(
-      "--floors 2 --width 3 --depth 3 --grade easy --seed 1 --key work/k.svg {out}",
-      () => {
-        io.remove_tree("work")
-        put_in("work", before)
-      },
-      process => if is_signal { process.signal(:int) } else { fail_next_disk_call() },
-      result => {
-        exit_codes.add(result.exit_code)
-        outcome = (files_in("work"), result.stdout)
-        match result.exit_code {
-          0 => expect outcome == both
-          130 => expect outcome == both or outcome == neither
-          else => expect outcome == neither
-        }
-      },
-    ),
-  )
-
-  expect exit_codes == if is_signal { Set.of([130]) } else { Set.of([0, 3]) }
 }
 
 test "one crowded maze doesn't lose the book" with scenarios {

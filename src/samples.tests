@@ -85,3 +85,9 @@ pub data Order {
 pub fn Order.outline(self) -> Outline { Outline.of_shape(@shape, @width, @depth) }
 
 pub fn Order.maze(self) -> Maze { maker.make(@outline(), @floors, @grade, @seed) }
+
+// An outline as a user would draw it.
+pub const drawing = "#####\n#####\n########\n########\n########\n"
+
+// A book's list, whose two mazes take five pages.
+pub const short_list = "2 easy 2 rectangle 4 4\n"

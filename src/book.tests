@@ -80,7 +80,7 @@ test "each maze's pages face each other, show what its seed makes, and refer to 
   expect_blank(book, 3)
 }
 
-test "so do they from an odd first page, with numbers that run past 9999" {
+test "pages face and refer to each other from an odd first page, with numbers that run past 9999" {
   set_time_limit(120s)
   book = checked_book(9995)
   expect book.contents() == """
@@ -94,7 +94,7 @@ test "so do they from an odd first page, with numbers that run past 9999" {
   expect_blank(book, 9997)
 }
 
-test "so do they from an even first page, where this book needs no blank one" {
+test "pages face and refer to each other from an even first page that needs no blank one" {
   set_time_limit(120s)
   expect checked_book(4).contents() == """
     Maze 1: easy, 2 floors, puzzle 5, key 11

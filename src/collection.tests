@@ -55,7 +55,7 @@ test "19 seeds in a row may find no maze or a repeat, but not 20" {
   expect misses == 19 and found.seed == fresh
 }
 
-test "a maze that's too large counts toward the same 20, and is blamed wherever it came" {
+test "a maze that's too large counts among 20 misses in a row, and is blamed wherever it came" {
   set_time_limit(120s)
   listed = parse("\n1 medium 20 rectangle 8 8", :a4)
   (crowded, used, fresh) = (u64(3), u64(0), u64(1))
@@ -82,7 +82,7 @@ test "the order in which a building was built makes no difference to it" {
   expect sound().is_like(Building { ..sound(), shafts, passages })
 }
 
-test "a wall, a shaft, the entrance, the goal, the height or the outline does" {
+test "buildings differ if a wall, a shaft, the entrance, the goal, the height or the outline does" {
   other = each(
     Building { ..sound(), passages: sound().passages.union(Set.of([(at(1, 3), at(1, 4))])) },
     with_shaft(sound(), shaft(5, [1, 2])),

@@ -38,12 +38,12 @@ test "a maze is what it says it is, to a solver that tries every way" (order: Or
   expect_as_stated(order.maze())
 }
 
-test "so is one in a cramped building, where some wings have no room for a shaft" {
+test "a maze is as stated in a cramped building, where some wings have no room for a shaft" {
   cramped = Outline.of_shape(:rectangle, 4, 4)
   expect_as_stated(make(cramped, each(2, 3, 8), each(Grade.easy, Grade.medium), u64(each(0..8))))
 }
 
-test "so is one in a tower that's taller than any elevator" {
+test "a maze is as stated in a tower that's taller than any elevator" {
   expect_as_stated(make(Outline.of_shape(:rectangle, 8, 8), 14, each(Grade.all), 1))
 }
 

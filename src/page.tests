@@ -98,9 +98,11 @@ fn expect_legible(made: Maze, seed: u64) {
   }
 }
 
-test "both pages are legible" (order: Order) { expect_legible(order.maze(), order.seed) }
+test "a single run's puzzle and key are legible" (order: Order) {
+  expect_legible(order.maze(), order.seed)
+}
 
-test "so are those of a tiny, narrow, shallow, wide or tall building, with the longest seed" {
+test "a tiny, narrow, shallow, wide or tall building's pages are legible, with the longest seed" {
   (width, depth, floors) = each((3, 3, 3), (2, 20, 4), (20, 2, 2), (40, 6, 3), (5, 5, 40))
   seed = u64.max_value()
   expect_legible(maker.make(Outline.of_shape(:rectangle, width, depth), floors, :easy, seed), seed)

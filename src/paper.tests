@@ -5,7 +5,7 @@ test "a page is upright, and the size of its paper" {
   expect paint(sheet.draw_page(1, layout.nothing())).size == size
 }
 
-test "its number is in the bottom margin, on the left if it's even and on the right if it's odd" {
+test "a page's number is in the bottom margin, on the left if it's even and else on the right" {
   number = each(1, 2, 999, 1000, 10_000, 10_001)
   page = paint(each(Paper.all).draw_page(number, layout.nothing()))
   [_, folio] = page.figures else panic("there's just the paper and the number")

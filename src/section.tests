@@ -103,7 +103,7 @@ fn rectangle(floors: Int, width: Int, depth: Int, grade: Grade, seed: u64) -> Ma
   maker.make(Outline.of_shape(:rectangle, width, depth), floors, grade, seed)
 }
 
-test "so is that of a tiny, narrow, wide, deep or tall building, with the longest seed" {
+test "a tiny, narrow, wide, deep or tall building is ready to print, with the longest seed" {
   set_time_limit(120s)
   (floors, width, depth) = each((3, 3, 3), (14, 2, 20), (3, 29, 3), (4, 11, 36), (40, 4, 4))
   seed = u64.max_value()
@@ -113,7 +113,7 @@ test "so is that of a tiny, narrow, wide, deep or tall building, with the longes
   }
 }
 
-test "so are ten fiendish floors of 12 by 12" {
+test "ten fiendish floors of 12 by 12 are ready to print" {
   set_time_limit(120s)
   expect_ready_to_print(each(Kind.all), rectangle(10, 12, 12, :fiendish, 1), 1, each(Paper.all))
 }

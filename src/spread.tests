@@ -49,7 +49,7 @@ test "lists move beside their plans to save a page, if there's room there" {
 type FloorCount = Int where 2 <= it <= 9
 type Side = Int where 1 <= it <= 45
 
-test "the early check passes just the plans that would fit if they had no lists" (
+test "plans_fit passes just the plans that would fit if they had no lists" (
   floors: FloorCount,
   width: Side,
   depth: Side,

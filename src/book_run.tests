@@ -139,3 +139,31 @@ test "a stray symbol is found before any maze is tried" with scenarios {
 test "plans that are too large are found before any maze is tried" with scenarios {
   expect_no_book("1 fiendish 2 rectangle 2 2\n1 easy 13 rectangle 12 12\n", exit_code: 2, line: 2)
 }
+
+test "a line whose shape is too small is told the least size" with scenarios {
+  with_files([("list", "1 easy 2 rectangle 8 8\n1 easy 2 u 2 8\n")], () => {
+    expect run_command("{book_command} --seed 1")
+      == refusal(2, "line 2: the shape u has to be at least 3 squares wide and 2 deep")
+    expect files_in("book").is_empty()
+  })
+}
+
+test "a maze that's too wide for A4 may fit on letter paper" with scenarios {
+  with_files([("list", "1 easy 2 rectangle 30 8\n")], () => {
+    expect run_command("{book_command} --seed 1")
+      == refusal(2, "line 1: the maze is too large for two pages")
+    expect run_command("{book_command} --seed 1 --paper letter") == CommandResult {
+      stdout: "Maze 1: easy, 2 floors, puzzle 2, key 3\n3 pages\n",
+      stderr: "book seed 1\n",
+    }
+  })
+}
+
+test "a line that asks for more mazes than its building has is named" with scenarios {
+  set_time_limit(120s)
+  with_files([("list", "\n1000 easy 2 rectangle 3 2\n")], () => {
+    result = run_command("{book_command} --seed 1")
+    expect result.exit_code == 1 and result.stderr.contains("line 2: 20 seeds in a row")
+    expect result.stdout == "" and files_in("book").is_empty()
+  })
+}

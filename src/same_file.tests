@@ -22,3 +22,12 @@ test "the key isn't saved over the puzzle or the outline" with scenarios {
     expect files_in(".") == Map.of_pairs([("outline", drawing)])
   })
 }
+
+test "a new file that's named twice is refused, and isn't left behind" with scenarios {
+  with_files([], () => {
+    expect run_command("--seed 1 --out n.svg --key ./n.svg")
+      == refusal(2, "two options name the same file")
+    expect run_command("--seed 1 --outline n.svg")
+      == refusal(3, "\"n.svg\": no such file or folder")
+  })
+}

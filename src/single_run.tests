@@ -68,8 +68,11 @@ test "a single run refuses options that make no sense" with scenarios {
 
 test "a single run refuses a size that's too small for the shape" with scenarios {
   with_files([], () => {
-    expect run_command("--shape u --width 2 --depth 30 --grade easy --seed 1 -o maze.svg")
-      == refusal(2, "--shape u has to be at least 3 squares wide and 2 deep")
+    for options in ["--seed 1", "--grade easy --seed 1 -o maze.svg"] {
+      expect run_command("--shape u --width 2 --depth 30 {options}")
+        == refusal(2, "--shape u has to be at least 3 squares wide and 2 deep")
+    }
+
     expect read_file("maze.svg") is none
   })
 }
@@ -82,5 +85,14 @@ test "a single run says why it can't make a maze, and saves nothing" with scenar
       == refusal(2, "line 2 of the outline may have only #, periods and spaces")
     expect run_command("--outline x -o maze.svg") == refusal(3, "\"x\": no such file or folder")
     expect read_file("maze.svg") is none
+  })
+}
+
+test "a single run that finds no maze names the grade that was asked for" with scenarios {
+  with_files([], () => {
+    expect run_command("--floors 2 --width 2 --depth 2 --grade fiendish --seed 1") == refusal(
+      1,
+      "found no fiendish maze in 1000 tries. Try a roomier outline or an easier grade",
+    )
   })
 }

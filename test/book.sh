@@ -1,41 +1,33 @@
 #!/bin/sh
 # Tries a book's folder on a real disk, and makes a book of more than 999 pages.
 set -eu
+. "$(dirname "$0")/helpers.sh"
 
-expect_refusal() {
-  code=0
-  "$PROGRAM" --book "$2" --pages "$3" --seed 1 > out 2> err || code=$?
-  if [ "$code" != "$1" ] || [ -s out ]; then
-    echo "$2 into $3: expected exit code $1 and no output, but got $code: $(cat out err)"
-    exit 1
-  fi
-}
+book() { "$PROGRAM" --book "$1" --pages "$2" --seed 1; }
 
 echo '1 easy 2 rectangle 8 8' > short
 mkdir empty hidden
-"$PROGRAM" --book short --pages empty --seed 1 > contents
+book short empty > contents
 test "$(ls -A empty | tr '\n' ' ')" = 'page-001.svg page-002.svg page-003.svg '
-"$PROGRAM" --book short --pages deep/down --seed 1 | cmp - contents
+book short deep/down | cmp - contents
 diff empty deep/down
 
 touch hidden/.keep
-expect_refusal 2 short hidden
-expect_refusal 2 short deep
-expect_refusal 3 short contents
+expect_failure 2 'book short hidden'
+expect_failure 2 'book short deep'
+expect_failure 3 'book short contents'
 
 printf '1 easy 2 rectangle 8 8\n1 fiendish 2 rectangle 2 2\n' > cramped
 printf '1 easy 2 rectangle 8 8\n1 fiendish 4 rectangle 14 39\n' > crowded
-expect_refusal 1 cramped new
-expect_refusal 2 crowded new
+expect_failure 1 'book cramped new'
+expect_failure 2 'book crowded new'
 
-code=0
-"$PROGRAM" --book short --pages new >> short || code=$?
-test "$code" = 2
+expect_failure 2 'book short new >> short'
 test "$(cat short)" = '1 easy 2 rectangle 8 8'
 test ! -e new
 
 echo '500 fiendish 4 rectangle 12 12' > long
-"$PROGRAM" --book long --pages thick --seed 1 > contents
+book long thick > contents
 test "$(tail -n 1 contents)" = '1001 pages'
 test "$(ls thick | wc -l)" -eq 1001
 grep -q '>Key on page 1001<' thick/page-501.svg

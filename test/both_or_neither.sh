@@ -2,7 +2,7 @@
 # Saves a puzzle and its key on a real disk, with links, pipes and devices. A run that fails has to
 # leave the folder as it was.
 set -Eeu
-top=$PWD
+. "$(dirname "$0")/helpers.sh"
 trap 'echo "line $LINENO failed: $(cat "$top/err")"' ERR
 
 "$PROGRAM" --seed 2 --out puzzle --key key 2> err
@@ -26,12 +26,8 @@ look() {
 maze() { "$PROGRAM" --seed 2 "$@"; }
 expect_no_change() {
   before=$(look)
-  code=0
-  (eval "$2") > ../out 2> ../err || code=$?
-  if [ "$code" != "$1" ] || [ -s ../out ] || [ "$(look)" != "$before" ]; then
-    echo "$2: expected exit code $1, no output and no change, but got $code: $(cat ../err)"
-    exit 1
-  fi
+  expect_failure "$1" "$2"
+  test "$(look)" = "$before" || { echo "$2: the folder was changed"; return 1; }
 }
 
 expect_no_change 3 'ulimit -f 32; maze --out m.svg --key k.svg'

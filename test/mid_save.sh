@@ -1,17 +1,18 @@
 #!/bin/bash
 # Pauses a run at page 100 of 801 on a real disk, and interferes with it.
 set -Eeu
-trap 'echo "line $LINENO failed: $(cat err)"' ERR
+. "$(dirname "$0")/helpers.sh"
+trap 'echo "line $LINENO failed: $(cat run.err)"' ERR
 trap 'kill -KILL $(jobs -p) 2> /dev/null || true' EXIT
 
 echo '400 easy 2 rectangle 8 8' > list
-"$PROGRAM" --book list --pages whole --seed 1 > contents 2> err
-"$PROGRAM" --book list --pages other --seed 2 > out 2> err
+"$PROGRAM" --book list --pages whole --seed 1 > contents 2> run.err
+"$PROGRAM" --book list --pages other --seed 2 > run.out 2> run.err
 
 # On a busy machine the run may get too far before it's paused, and then it's started again.
 start_and_pause() {
   for _ in 1 2 3 4 5; do
-    env --default-signal "$PROGRAM" --book list --pages book --seed 1 > out 2> err &
+    env --default-signal "$PROGRAM" --book list --pages book --seed 1 > run.out 2> run.err &
     run=$!
     until [ -e book/page-100.svg ]; do kill -0 $run; done
     kill -STOP $run || true
@@ -26,10 +27,8 @@ start_and_pause() {
 
 resume_and_expect() {
   kill -CONT $run
-  code=0
-  wait $run || code=$?
-  test "$code" = "$1"
-  if [ "$code" = 0 ]; then cmp out contents; else test ! -s out; fi
+  expect_exit "$1" wait $run
+  if [ "$1" = 0 ]; then cmp run.out contents; else test ! -s run.out; fi
 }
 
 echo 'The folder is deleted, and another book is made in its place.'
@@ -66,14 +65,12 @@ for signal in INT TERM HUP; do
   kill -$signal $run
   resume_and_expect $((128 + $(kill -l $signal)))
   test -z "$(ls -A book)"
-  test "$(cat err)" = 'book seed 1'
+  test "$(cat run.err)" = 'book seed 1'
 done
 rmdir book
 
 echo 'The run gets Ctrl-C while it makes mazes that would take minutes.'
 echo '50000 fiendish 4 rectangle 12 12' > list
-code=0
-timeout --preserve-status --signal INT --kill-after 10 1 \
-  env --default-signal "$PROGRAM" --book list --pages book > out 2> err || code=$?
-test "$code" = 130
+expect_exit 130 timeout --preserve-status --signal INT --kill-after 10 1 \
+  env --default-signal "$PROGRAM" --book list --pages book
 test ! -e book

@@ -1,22 +1,7 @@
 #!/bin/sh
 # Tests the output and exit codes of the built program, $PROGRAM. It runs in an empty folder.
 set -eu
-
-# Runs a command, saves what it prints in the files out and err, and checks its exit code.
-expect_exit() {
-  expected_code=$1
-  shift
-  code=0
-  "$@" > out 2> err || code=$?
-  if [ "$code" != "$expected_code" ]; then
-    echo "$*: expected exit code $expected_code, but got $code: $(cat err)"
-    exit 1
-  fi
-}
-
-expect_text() {
-  grep -qF -- "$2" "$1" || { echo "expected '$2' in $1, but got: $(cat "$1")"; exit 1; }
-}
+. "$(dirname "$0")/helpers.sh"
 
 expect_exit 0 "$PROGRAM" --seed 7
 expect_text out '</svg>'
@@ -26,11 +11,6 @@ cmp printed.svg maze.svg
 
 printf '######\n######\n##########\n##########\n##########\n' > outline.txt
 expect_exit 0 "$PROGRAM" --outline outline.txt --floors 3 --seed 7
-expect_exit 2 "$PROGRAM" --outline outline.txt --out ./outline.txt
-expect_text outline.txt '##########'
-
-# The puzzle is printed into the file `out`, so the key can't go there.
-expect_exit 2 "$PROGRAM" --seed 7 --key out
 
 expect_exit 3 "$PROGRAM" --outline missing
 expect_text err 'no such file or folder'

@@ -4,4 +4,4 @@ stet 55 sha384:26ddffcae810c9e652173bd82c143449b901fbec22662ef3d37be99e9c436ea6b
 limits src/main.stet
   may read $--outline, $--book, /dev/stdout
   may edit $--out, $--key, $--pages
-  only src/main, src/book_folder, src/pair may use files
+  only src/main, src/book_folder, src/pair, src/same_file may use files

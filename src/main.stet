@@ -13,10 +13,11 @@ import ./maker { Floors, NoMazeFound }
 import ./maze { Grade }
 import ./outline { Length, Outline, OutlineError, Shape }
 import ./paging { FirstPage }
-import ./pair { NamedTwice }
+import ./pair
 import ./paper { Paper }
 import ./puzzle
 import ./requests { ListError }
+import ./same_file { SameFile, refuse_named_twice, refuse_printing_into }
 import ./undoing { Stopped }
 
 const default_floors = 4
@@ -59,12 +60,6 @@ Options is cli.Cli {
   shape as "--shape", grade as "--grade", out as "-o --out", paper as "--paper"
 }
 
-table SameFile      | message: LogLine {
-  named_twice       | "two options name the same file"
-  printed_into      | "standard output is the same file as --outline or --key"
-  list_printed_into | "standard output is the same file as --book"
-}
-
 fn read_outline(options: Options) -> Outline {
   if options.outline is some(file) { return Outline.parse(io.read_text(file.path())) }
   shape = options.shape else Shape.rectangle
@@ -72,20 +67,6 @@ fn read_outline(options: Options) -> Outline {
 }
 
 fn choose_seed(options: Options) -> u64 { options.seed else u64(Random.below(maker.fresh_seeds)) }
-
-fn refuse_same_file(first: cli.File?, second: cli.File?) {
-  (some(a), some(b)) = (first, second) else return
-  if a.text() == b.text() or io.is_same_file(a.path(), b.path()) { fail SameFile.named_twice }
-}
-
-// Only a regular file can be spoiled. A terminal, say, may both give the outline and show the
-// puzzle.
-fn refuse_printing_into(option: cli.File?, refusal: SameFile = :printed_into) {
-  file = option else return
-  if io.stat(file.path())?.kind == :file and io.is_same_file(file.path(), "/dev/stdout") {
-    fail refusal
-  }
-}
 
 fn make_single(options: Options) {
   // The puzzle is of the maze that the options ask for, and the key is of that same maze.
@@ -99,12 +80,12 @@ fn make_single(options: Options) {
     any puzzle.draw(drawn, _) returned _ { identical(drawn, keyed) }
   }
 
-  refuse_same_file(options.outline, options.out)
-  refuse_same_file(options.outline, options.key)
-  refuse_same_file(options.out, options.key)
+  refuse_named_twice(options.outline, options.out)
+  refuse_named_twice(options.outline, options.key)
+  refuse_named_twice(options.out, options.key)
   if options.out is none {
-    refuse_printing_into(options.outline)
-    refuse_printing_into(options.key)
+    refuse_printing_into(options.outline, :printed_into)
+    refuse_printing_into(options.key, :printed_into)
   }
 
   seed = choose_seed(options)
@@ -112,9 +93,7 @@ fn make_single(options: Options) {
   made = maker.make(read_outline(options), floors, grade, seed)
   svg = puzzle.draw(made, seed)
   if options.key is some(file) {
-    pair.save(options.out?.path(), svg, file.path(), key.draw(made, seed)) catch NamedTwice(_) {
-      fail SameFile.named_twice
-    }
+    pair.save(options.out?.path(), svg, file.path(), key.draw(made, seed))
   } else {
     io.save_or_print(options.out?.path(), add => add(svg))
   }

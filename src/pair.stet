@@ -3,9 +3,8 @@
 import file_changes
 import file_details
 import io
+import ./same_file { is_standard_output }
 import ./undoing
-
-pub type NamedTwice {}
 
 // A write to a pipe that nobody reads can't be canceled, so a signal only waits this long for one.
 const signal_grace = 1s
@@ -49,13 +48,9 @@ fn save_both(out: Path?, puzzle: [u8], key_path: Path, key: [u8]) {
   if is_key_piped { save_key(out, key_path, key) }
 }
 
-fn is_standard_output(path: Path) -> Bool { io.is_same_file(path, "/dev/stdout") }
-
 fn save_key(out: Path?, key_path: Path, key: [u8]) {
   io.save_or_print(key_path, add => add(key))
-
-  // Two spellings of a new file's name can only be told to be the same once it exists.
-  if out is some(path) and io.is_same_file(path, key_path) { fail NamedTwice {} }
+  if out is some(path) { same_file.refuse_one_file(path, key_path) }
 }
 
 // Gets `svg` safely onto the disk, calls `first`, and only then replaces `path`. Returns false, and

@@ -1,5 +1,4 @@
-// Saves a puzzle and its key, both or neither. The puzzle goes last, so a key that can't be saved
-// never costs the old puzzle.
+// Saves a puzzle and its key, both or neither.
 import file_changes
 import file_details
 import io
@@ -16,7 +15,10 @@ pub fn save(out: Path?, puzzle: [u8], key_path: Path, key: [u8]) {
     (old_puzzle, remember(key_path)),
     signal_grace,
     olds => {
-      save_both(out, puzzle, key_path, key)
+      save_in_order(choose_order(out, key_path), out, puzzle, () => {
+        io.save_or_print(key_path, add => add(key))
+        if out is some(path) { same_file.refuse_one_file(path, key_path) }
+      })
 
       // A signal from here on is too late, since a puzzle that was printed needs its key.
       olds = (:beyond_recall, :beyond_recall)
@@ -32,43 +34,58 @@ pub fn save(out: Path?, puzzle: [u8], key_path: Path, key: [u8]) {
   )
 }
 
-// The key is saved once the puzzle's output is known to be usable, and before it gets the puzzle.
-fn save_both(out: Path?, puzzle: [u8], key_path: Path, key: [u8]) {
-  if out is some(path) and replace_after(path, puzzle, () => save_key(out, key_path, key)) {
-    return
-  }
+// A puzzle goes last if it can, so that a key that can't be saved never costs the old puzzle.
+type Order =
+  // The puzzle is put safely on the disk as a draft, which only replaces this file after the key.
+  | draft_then_key(Path)
+  // The puzzle is for a stream, so it has no draft. The stream is opened before the key is saved.
+  | key_then_puzzle
+  // Both are for streams, and whoever reads them in turn expects the puzzle first.
+  | puzzle_then_key
 
-  // A key for a pipe has to wait, since whoever reads both in turn expects the puzzle first.
+fn choose_order(out: Path?, key_path: Path) -> Order {
+  if out is some(path) and can_replace(path) { return :draft_then_key(path) }
   is_key_piped = io.stat(key_path)?.kind is :pipe | :socket or is_standard_output(key_path)
-  io.save_or_print(out, add => {
-    if not is_key_piped { save_key(out, key_path, key) }
-    add(puzzle)
-  })
-
-  if is_key_piped { save_key(out, key_path, key) }
+  if is_key_piped { :puzzle_then_key } else { :key_then_puzzle }
 }
 
-fn save_key(out: Path?, key_path: Path, key: [u8]) {
-  io.save_or_print(key_path, add => add(key))
-  if out is some(path) { same_file.refuse_one_file(path, key_path) }
+fn save_in_order<E>(order: Order, out: Path?, puzzle: [u8], save_key: fn() fails E | io.Error) {
+  match order {
+    :draft_then_key(path) => file_changes.save_by_writer(path, draft => {
+      draft.add(puzzle)
+      draft.sync()
+      save_key()
+    })
+    :key_then_puzzle => io.save_or_print(out, add => {
+      save_key()
+      add(puzzle)
+    })
+    :puzzle_then_key => {
+      io.save_or_print(out, add => add(puzzle))
+      save_key()
+    }
+  }
 }
 
-// Gets `svg` safely onto the disk, calls `first`, and only then replaces `path`. Returns false, and
-// does nothing, if `path` can't be replaced, as a pipe or a device can't.
-fn replace_after<E>(path: Path, svg: [u8], first: fn() fails E | io.Error) -> Bool {
+type Abandoned {}
+
+// To `stat`, a stream like /dev/fd/3 may look like any file, and only the library knows better. So
+// this asks it for a draft, and abandons that at once, with no wait for the disk.
+fn can_replace(path: Path) -> Bool {
   if is_standard_output(path) { return false }
 
-  var has_begun = false
-  file_changes.save_by_writer(path, draft => {
-    has_begun = true
-    draft.add(svg)
-    draft.sync()
-    first()
-  }) catch io.Error(failure) {
-    if has_begun or failure.reason is not :not_file | :invalid | :denied { fail failure }
+  file_changes.save_by_writer(path, durable: false, _ => fail Abandoned {}) catch failure {
+    if failure is io.Error(error) {
+      match error.reason {
+        :not_file => return false  // It's a pipe.
+        :invalid => return false  // It's a device or a descriptor, in /dev.
+        :denied => return false  // It may be a link to standard error. If not, saving says so too.
+        else => fail error
+      }
+    }
   }
 
-  has_begun
+  true
 }
 
 // An open file can still be read after it's replaced. A pipe, a device or a file that may only be

@@ -10,29 +10,34 @@ const signal_grace = 1s
 
 // With no `out`, the puzzle is printed.
 pub fn save(out: Path?, puzzle: [u8], key_path: Path, key: [u8]) {
-  old_puzzle = if out is some(path) { remember(path) } else { OldFile.beyond_recall }
+  old_puzzle = if out is some(path) { remember(path) } else { none }
   undoing.finish_or_undo(
-    (old_puzzle, remember(key_path)),
+    Progress { old_puzzle, old_key: remember(key_path) },
     signal_grace,
-    olds => {
+    progress => {
       save_in_order(choose_order(out, key_path), out, puzzle, () => {
         io.save_or_print(key_path, add => add(key))
         if out is some(path) { same_file.refuse_one_file(path, key_path) }
       })
 
-      // A signal from here on is too late, since a puzzle that was printed needs its key.
-      olds = (:beyond_recall, :beyond_recall)
+      progress.is_finished = true
     },
-    olds => {
+    progress => {
+      // A signal came too late, since a puzzle that was printed needs its key.
+      if progress.is_finished { return }
+
       {
-        if out is some(path) { put_back(edit olds.0, path, puzzle) }
-        put_back(edit olds.1, key_path, key)
+        if out is some(path) { put_back(progress.old_puzzle.take(), path, puzzle) }
+        put_back(progress.old_key.take(), key_path, key)
       } catch failure {
         Log.line("floormaze: couldn't put back {failure}")
       }
     },
   )
 }
+
+// What undoing a save has to know.
+type Progress { old_puzzle: OldFile?, old_key: OldFile?, is_finished: Bool = false }
 
 // A puzzle goes last if it can, so that a key that can't be saved never costs the old puzzle.
 type Order =
@@ -88,28 +93,28 @@ fn can_replace(path: Path) -> Bool {
   true
 }
 
-// An open file can still be read after it's replaced. A pipe, a device or a file that may only be
-// written is beyond recall.
-type OldFile = missing | open(io.File) | beyond_recall
+// What was at a path before the save. An open file can still be read after it's replaced.
+type OldFile = missing | open(io.File)
 
-fn remember(path: Path) -> OldFile {
-  stat = io.stat(path) else return :missing
-  if stat.kind != :file { return :beyond_recall }
-  :open(io.open(path) catch io.Error { reason: :denied, .. } { return :beyond_recall })
+// Returns none for what can't be put back: a pipe, a device or a file that may only be written.
+fn remember(path: Path) -> OldFile? {
+  stat = io.stat(path) else return OldFile.missing
+  if stat.kind != :file { return none }
+  OldFile.open(io.open(path) catch io.Error { reason: :denied, .. } { return none })
 }
 
 // Does nothing unless this run's `svg` has taken the old file's place.
-fn put_back(edit old_file: OldFile, path: Path, svg: [u8]) {
+fn put_back(take old_file: OldFile?, path: Path, svg: [u8]) {
   now = io.stat(path) else return
-  match old_file {
-    :missing => if io.read(path) == svg { io.remove(file_details.resolve_link(path)) }
-    :open(file) => {
+  match take old_file {
+    none => {}
+    some(:missing) => if io.read(path) == svg { io.remove(file_details.resolve_link(path)) }
+    some(:open(file)) => {
       if now.is_same_file(file.stat()) or io.read(path) != svg { return }
       (contents, times) = (file.read_all(), file_details.metadata_of(file))
-      old_file = :beyond_recall  // On a full disk, closing it makes room for the copy.
+      drop(file)  // On a full disk, closing it makes room for the copy.
       io.save(path, contents)
       file_details.set_times(file_details.resolve_link(path), times.modified, times.accessed)
     }
-    :beyond_recall => {}
   }
 }

@@ -1,6 +1,7 @@
 // A whole book: how to play, then the puzzles, and then the keys.
 import ./collection { Pick, are_all_different, are_as_listed, are_in_order }
-import ./layout { Block, line, stack }
+import ./layout { Block, stack }
+import ./lines { line }
 import ./paging { FirstPage, Paging, Span }
 import ./paper { Paper }
 import ./puzzle

@@ -2,8 +2,10 @@
 import graph
 import markup
 import ./building { Building }
+import ./entry { Entry }
 import ./grid { Place }
-import ./layout { Entry, line, stack }
+import ./layout { stack }
+import ./lines { line }
 import ./maze { Leg, Maze }
 import ./plan { center, on_square, square_size }
 import ./puzzle { draw_plans, faint, heading }
@@ -23,7 +25,7 @@ pub fn draw(maze: Maze, seed: u64) -> Text {
   labels = label_shafts(building.shafts.all)
   answer = Answer(maze, labels)
   plans = draw_plans(building, labels, floor => answer.background(building, floor))
-  directions = answer.directions.map(entry => entry.draw())
+  directions = answer.directions.map(entry => entry.draw_roomy())
   itinerary = stack([layout.columns(directions, plans.width, 16), line(note, 14, faint)], 12)
   title = title_of(maze)
   layout.svg_file(title, stack([heading(title, maze, seed), plans, itinerary], 28))

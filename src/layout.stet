@@ -1,6 +1,6 @@
 // Arranges pieces of SVG on a page.
 import markup
-import ./symbols { ink, placed }
+import ./symbols { placed }
 
 // A drawing whose top left corner is at the origin.
 pub data Block { width: Int, height: Int, content: Html }
@@ -18,36 +18,6 @@ pub fn Block.enlarged(self, tenths: Int) -> Block {
 
 pub fn Block.lowered(self, by: Int) -> Block {
   Block { width: @width, height: @height + by, content: placed(0, by, @content) }
-}
-
-// The viewer picks the font, so a line's width is a generous guess.
-pub fn line(text: Str, size: Int = 14, color: Str = ink, is_bold: Bool = false) -> Block {
-  weight = if is_bold { "bold" } else { "normal" }
-  percent_of_size = if is_bold { 62 } else { 54 }
-  Block {
-    width: (text.char_count() * size * percent_of_size).ceil_div(100),
-    height: size * 4 / 3,
-    content: "<text y='{size}' font-size='{size}' font-weight='{weight}' fill='{color}'>{text}</text>",
-  }
-}
-
-// An item of a list, before it's given a size. Its icon is drawn around the origin.
-pub data Entry { icon: Html, caption: Text, is_bold: Bool = false }
-
-pub fn Entry.draw(self) -> Block { captioned(@icon, line(@caption, is_bold: @is_bold)) }
-
-const icon_size = 28
-const icon_gap = 6
-
-// Puts a symbol, which is drawn around the origin, to the left of its caption.
-pub fn captioned(icon: Html, caption: Block) -> Block {
-  height = max(icon_size, caption.height)
-  words = placed(icon_size + icon_gap, (height - caption.height) / 2, caption.content)
-  Block {
-    width: icon_size + icon_gap + caption.width,
-    height,
-    content: "{placed(icon_size / 2, height / 2, icon)}{words}",
-  }
 }
 
 pub fn widest(blocks: [Block]) -> Int { blocks.map(block => block.width).max() else 0 }

@@ -19,22 +19,6 @@ pub fn Paper.inner_width(self) -> Int { @width - 2 * margin }
 
 pub fn Paper.inner_height(self) -> Int { @height - 2 * margin }
 
-// Room is scarce on paper, so this guesses a line's width more closely than `layout.line` does.
-pub fn snug_line(text: Str, size: Int, color: Str = ink, is_bold: Bool = false) -> Block {
-  weight = if is_bold { 110 } else { 100 }
-  width = (text.char_list().sum(char => percent_of_size(char)) * size * weight).ceil_div(10_000)
-  Block { ..layout.line(text, size, color, is_bold), width }
-}
-
-// A character's width in Helvetica or Arial, rounded up.
-table percent_of_size(char: Char) -> Int {
-  ' ' or '.' or ':' or 'f' or 'i' or 'l' or 't' => 28
-  'r'                      => 34
-  'm' or 'w' or 'M' or 'W' => 95
-  'A'..='Z'                => 78
-  else                     => 56
-}
-
 pub fn Paper.draw_page(self, number: Int, body: Block) -> Text {
   require body.width <= @inner_width() and body.height <= @inner_height()
 

@@ -1,7 +1,9 @@
 // The page that the reader solves.
 import markup
 import ./building { Building }
-import ./layout { Block, Entry, captioned, line, stack }
+import ./entry { Entry }
+import ./layout { Block, stack }
+import ./lines { line }
 import ./maze { Maze }
 import ./plan { square_size }
 import ./shafts { Shaft }
@@ -57,7 +59,7 @@ pub fn draw_plans(building: Building, labels: [Text], background: fn(Int) -> Htm
     }
 
     name = line("Floor {floor}", 20, is_bold: true)
-    entries = directory(building, floor, labels).map(entry => entry.draw())
+    entries = directory(building, floor, labels).map(entry => entry.draw_roomy())
     stops = layout.flow(entries, drawing.width, 10, 0)
     panels.push(stack([stack([name, drawing], 8), stops], 0))
   }
@@ -89,15 +91,15 @@ fn other_stops(elevator: Shaft, floor: Int) -> Text {
 }
 
 pub fn legend(has_elevators: Bool, width: Int) -> Block {
-  var entries: List<Block> = [
-    captioned(symbols.arrow, line("Entrance")),
-    captioned(symbols.star, line("Goal")),
-    captioned(Mark.up.draw(""), line("Stair, one floor up")),
-    captioned(Mark.down.draw(""), line("Stair, one floor down")),
+  var entries: List<Entry> = [
+    Entry { icon: symbols.arrow, caption: "Entrance" },
+    Entry { icon: symbols.star, caption: "Goal" },
+    Entry { icon: Mark.up.draw(""), caption: "Stair, one floor up" },
+    Entry { icon: Mark.down.draw(""), caption: "Stair, one floor down" },
   ]
   if has_elevators {
-    entries.push(captioned(Mark.stop.draw(""), line("Elevator stops here")))
-    entries.push(captioned(Mark.skip.draw(""), line("Elevator goes past")))
+    entries.push(Entry { icon: Mark.stop.draw(""), caption: "Elevator stops here" })
+    entries.push(Entry { icon: Mark.skip.draw(""), caption: "Elevator goes past" })
   }
 
   rules = [
@@ -105,5 +107,6 @@ pub fn legend(has_elevators: Bool, width: Int) -> Block {
     "Each flight of stairs is one floor change, and so is each ride, however far.",
   ]
   small_print = stack(rules.map(rule => line(rule, 14, faint)), 4)
-  stack([layout.flow(entries, max(width, small_print.width), 16, 6), small_print], 12)
+  drawn = entries.map(entry => entry.draw_roomy())
+  stack([layout.flow(drawn, max(width, small_print.width), 16, 6), small_print], 12)
 }

@@ -2,12 +2,13 @@
 import markup
 import ./building { Building }
 import ./key { Answer }
-import ./layout { Block, beside, line, stack }
+import ./layout { Block, beside, stack }
+import ./lines { line }
 import ./maze { Maze }
 import ./paper { Paper, mm, small_print }
 import ./plan
 import ./puzzle { faint }
-import ./spread { Dimensions, Floor, Matter, Room, Spread, draw_entry }
+import ./spread { Dimensions, Floor, Matter, Room, Spread }
 import ./symbols { label_shafts }
 
 // A square's size is in tenths of a millimetre.
@@ -106,7 +107,7 @@ fn key_matter(maze: Maze, paper: Paper) -> Matter {
   building = maze.building
   labels = label_shafts(building.shafts.all)
   answer = Answer(maze, labels)
-  directions = answer.directions.map(entry => draw_entry(entry))
+  directions = answer.directions.map(entry => entry.draw_snug())
   Matter {
     ..plans_of(building, labels, floor => answer.background(building, floor)),
     footer: draw_itinerary(directions, paper),
@@ -123,7 +124,7 @@ fn plans_of(building: Building, labels: [Text], background: fn(Int) -> Html) -> 
   for floor in 1..=building.floors {
     floors.push(Floor {
       plan: plan.draw(building, floor, labels, background(floor)),
-      elevators: puzzle.directory(building, floor, labels).map(entry => draw_entry(entry)),
+      elevators: puzzle.directory(building, floor, labels).map(entry => entry.draw_snug()),
     })
   }
 

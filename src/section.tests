@@ -1,3 +1,4 @@
+import ./entry { Entry }
 import ./maker
 import ./maze { Grade }
 import ./outline { Outline }
@@ -121,12 +122,12 @@ test "ten fiendish floors of 12 by 12 are ready to print" {
 test "four floors of 12 by 12 take one page of A4, even with the longest lists" {
   // Their 28 wings have at most 31 shafts, and a route has at most one leg in each wing.
   made = rectangle(4, 12, 12, :fiendish, 1)
-  elevator = draw_entry(layout.Entry { icon: "", caption: "to 2 or 4" })
-  leg = draw_entry(layout.Entry {
+  elevator = Entry { icon: "", caption: "to 2 or 4" }.draw_snug()
+  leg = Entry {
     icon: "",
     caption: "Floor 4: elevator AA to elevator AB",
     is_bold: true,
-  })
+  }.draw_snug()
 
   kind = each(Kind.all)
   var matter = puzzle_matter(made)

@@ -1,8 +1,9 @@
 // Fits a building's plans on one page, or else on two. A square's size is in tenths of a
 // millimetre.
 import markup
-import ./layout { Block, Entry, beside, stack }
-import ./paper { mm, small_print, snug_line }
+import ./layout { Block, beside, stack }
+import ./lines { snug_line }
+import ./paper { mm }
 import ./plan { square_size }
 import ./symbols { placed }
 
@@ -154,14 +155,3 @@ fn evenest_split(bands: [Block], room: Room) -> Int {
 }
 
 fn height_of(bands: [Block]) -> Int { bands.sum(band => band.height + row_gap) - row_gap }
-
-// A list's symbols are as they'd be on squares of this size, whatever the size of the plans.
-const icon_square = 50
-const icon_size = 22
-
-pub fn draw_entry(entry: Entry) -> Block {
-  content = placed(icon_size / 2, icon_size / 2, entry.icon)
-  icon = Block { width: icon_size, height: icon_size + 2, content }.enlarged(icon_square)
-  caption = snug_line(entry.caption, small_print, is_bold: entry.is_bold)
-  beside(icon, caption.lowered((icon.width - caption.height) / 2), padding)
-}

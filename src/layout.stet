@@ -1,5 +1,6 @@
 // Arranges pieces of SVG on a page.
 import markup
+import ./frame { Frame }
 import ./symbols { placed }
 
 // A drawing whose top left corner is at the origin.
@@ -75,14 +76,7 @@ const margin = 40
 pub fn svg_file(title: Str, body: Block) -> Text {
   width = body.width + 2 * margin
   height = body.height + 2 * margin
-  page: Html = """
-    <svg xmlns='http://www.w3.org/2000/svg' width='{width}' height='{height}' viewBox='0 0 {width} {height}' font-family='Helvetica, Arial, sans-serif'>
-    <title>{title}</title>
-    <rect width='{width}' height='{height}' fill='#ffffff'/>
-    {placed(margin, margin, body.content)}</svg>
-
-    """
-  page.xml()
+  Frame { width, height, margin, shown_size: ("{width}", "{height}"), title }.around(body.content)
 }
 
 test "each row is as tall as its tallest block, and each column as wide as the widest of all" {

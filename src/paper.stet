@@ -1,8 +1,8 @@
 // A page of a book. Lengths are in thirtieths of a millimetre, so a plan that's enlarged 6 times
 // has squares of 6 mm.
-import markup
+import ./frame { Frame }
 import ./layout { Block }
-import ./symbols { ink, placed }
+import ./symbols { ink }
 
 pub const mm = 30
 const margin = 15 * mm
@@ -23,14 +23,15 @@ pub fn Paper.draw_page(self, number: Int, body: Block) -> Text {
   require body.width <= @inner_width() and body.height <= @inner_height()
 
   (x, anchor) = if number % 2 == 0 { (margin, "start") } else { (@width - margin, "end") }
-  page: Html = """
-    <svg xmlns='http://www.w3.org/2000/svg' width='{in_mm(@width)}' height='{in_mm(@height)}' viewBox='0 0 {@width} {@height}' font-family='Helvetica, Arial, sans-serif'>
-    <rect width='{@width}' height='{@height}' fill='#ffffff'/>
-    {placed(margin, margin, body.content)}<text x='{x}' y='{@height - 9 * mm}' font-size='{3 * mm}' text-anchor='{anchor}' fill='{ink}'>{number}</text>
-    </svg>
+  frame = Frame {
+    width: @width,
+    height: @height,
+    margin,
+    shown_size: (in_mm(@width), in_mm(@height)),
+    page_number: "<text x='{x}' y='{@height - 9 * mm}' font-size='{3 * mm}' text-anchor='{anchor}' fill='{ink}'>{number}</text>\n",
+  }
 
-    """
-  page.xml()
+  frame.around(body.content)
 }
 
 fn in_mm(length: Int) -> Text { "{F64(length) / F64(mm)}mm" }

@@ -2,11 +2,11 @@
 import markup
 import ./building { Building }
 import ./entry { Entry }
+import ./floor_plans
 import ./layout { Block, stack }
 import ./lines { line }
 import ./maze { Maze }
 import ./plan { square_size }
-import ./shafts { Shaft }
 import ./symbols { Mark, label_shafts }
 
 pub const faint = "#667080"
@@ -50,17 +50,17 @@ fn times(count: Int) -> Text {
 
 // Lays out every floor. `background` gives what goes under that floor's walls and marks.
 pub fn draw_plans(building: Building, labels: [Text], background: fn(Int) -> Html) -> Block {
+  floors = floor_plans.gather(building, labels, background, entry => entry.draw_roomy())
   var panels = List<Block>()
-  for floor in 1..=building.floors {
+  for index, floor in take floors {
     drawing = Block {
       width: building.outline.width * square_size,
       height: (building.outline.depth + 1) * square_size,  // The entrance's arrow is outdoors.
-      content: plan.draw(building, floor, labels, background(floor)),
+      content: take floor.plan,
     }
 
-    name = line("Floor {floor}", 20, is_bold: true)
-    entries = directory(building, floor, labels).map(entry => entry.draw_roomy())
-    stops = layout.flow(entries, drawing.width, 10, 0)
+    name = line("Floor {index + 1}", 20, is_bold: true)
+    stops = layout.flow(floor.elevators, drawing.width, 10, 0)
     panels.push(stack([stack([name, drawing], 8), stops], 0))
   }
 
@@ -71,23 +71,6 @@ pub fn draw_plans(building: Building, labels: [Text], background: fn(Int) -> Htm
 fn columns_for(panels: [Block]) -> Int {
   columns = max(1, (3 * panels.size * layout.tallest(panels) / (2 * layout.widest(panels))).isqrt())
   panels.size.ceil_div(panels.size.ceil_div(columns))
-}
-
-// Says where each elevator that stops on this floor goes.
-pub fn directory(building: Building, floor: Int, labels: [Text]) -> List<Entry> {
-  shafts = building.shafts
-  building.outline.squares
-    .filter_map(square => shafts.find(square.on(floor)))
-    .filter(index => Mark.of(shafts.all[index], floor) is :stop)
-    .sorted_by(index => (labels[index].size, labels[index][..]))
-    .map(index => Entry {
-      icon: Mark.stop.draw(labels[index]),
-      caption: other_stops(shafts.all[index], floor),
-    })
-}
-
-fn other_stops(elevator: Shaft, floor: Int) -> Text {
-  "to " + elevator.stops.filter(stop => stop != floor).map(stop => "{stop}").join(" or ")
 }
 
 pub fn legend(has_elevators: Bool, width: Int) -> Block {

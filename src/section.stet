@@ -1,14 +1,14 @@
 // A puzzle or a key, as it's printed in a book.
 import markup
 import ./building { Building }
+import ./floor_plans
 import ./key { Answer }
 import ./layout { Block, beside, stack }
 import ./lines { line }
 import ./maze { Maze }
 import ./paper { Paper, mm, small_print }
-import ./plan
 import ./puzzle { faint }
-import ./spread { Dimensions, Floor, Matter, Room, Spread }
+import ./spread { Dimensions, Matter, Room, Spread }
 import ./symbols { label_shafts }
 
 // A square's size is in tenths of a millimetre.
@@ -120,14 +120,7 @@ fn draw_itinerary(directions: [Block], paper: Paper) -> Block {
 }
 
 fn plans_of(building: Building, labels: [Text], background: fn(Int) -> Html) -> Matter {
-  var floors = List<Floor>()
-  for floor in 1..=building.floors {
-    floors.push(Floor {
-      plan: plan.draw(building, floor, labels, background(floor)),
-      elevators: puzzle.directory(building, floor, labels).map(entry => entry.draw_snug()),
-    })
-  }
-
+  floors = floor_plans.gather(building, labels, background, entry => entry.draw_snug())
   (width, depth) = (building.outline.width, building.outline.depth)
   Matter { dimensions: Dimensions { floors: building.floors, width, depth }, floors }
 }

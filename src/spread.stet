@@ -1,6 +1,7 @@
 // Fits a building's plans on one page, or else on two. A square's size is in tenths of a
 // millimetre.
 import markup
+import ./floor_plans { Floor }
 import ./layout { Block, beside, stack }
 import ./lines { snug_line }
 import ./paper { mm }
@@ -16,8 +17,6 @@ const overhang = 2
 
 // The width and depth are in squares.
 pub data Dimensions { floors: Int, width: Int, depth: Int }
-
-pub data Floor { plan: Html, elevators: List<Block> }
 
 // All that has to be fitted. The footer goes after the last plan.
 pub data Matter { dimensions: Dimensions, floors: List<Floor>, footer: Block? = none }

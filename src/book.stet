@@ -1,10 +1,10 @@
 // A whole book: how to play, then the puzzles, and then the keys.
 import ./collection { Pick, are_all_different, are_as_listed, are_in_order }
 import ./layout { Block, stack }
+import ./legend
 import ./lines { line }
 import ./paging { FirstPage, Paging, Span }
 import ./paper { Paper }
-import ./puzzle
 import ./requests { Request }
 import ./section { Section }
 
@@ -111,5 +111,5 @@ const instructions: List<Text> = [
 fn how_to_play() -> Block {
   words = stack(instructions.map(sentence => line(sentence, 16)), 6)
   title = line("How to play", 30, is_bold: true)
-  stack([title, words, puzzle.legend(has_elevators: true, width: words.width)], 28).enlarged(80)
+  stack([title, words, legend.draw(has_elevators: true, width: words.width)], 28).enlarged(80)
 }

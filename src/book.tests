@@ -2,9 +2,11 @@ import random
 import ./key
 import ./maker
 import ./picture { paint, paint_side_by_side }
+import ./puzzle
 import ./reader { read_open_book, read_page }
 import ./requests { ListError, parse }
 import ./section { Kind }
+import ./single_page
 
 fn words_on(svg: Str) -> List<Text> {
   paint(svg).figures.map(figure => figure.text()).filter(text => text != "")
@@ -117,9 +119,9 @@ test "the first page changes neither the mazes nor their order" (seed: u64, firs
 test "page 1 says how to play, and has the whole legend" {
   paper = each(Paper.all)
   svg = Book(parse("1 easy 2 l 8 8", paper), paper, 1).draw_page(1)
-  legend = layout.svg_file("", puzzle.legend(true, 0))
+  whole_legend = single_page.svg_file("", legend.draw(true, 0))
   expect words_on(svg)[0] == "How to play"
-  expect words_on(legend).all(text => words_on(svg).has(text))
+  expect words_on(whole_legend).all(text => words_on(svg).has(text))
   expect read_page(svg).icons.map(icon => icon.symbol)
     == [:entrance, :goal, :up, :down, :stop, :skip]
 }

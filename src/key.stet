@@ -8,8 +8,9 @@ import ./layout { stack }
 import ./lines { line }
 import ./maze { Leg, Maze }
 import ./plan { center, on_square, square_size }
-import ./puzzle { draw_plans, faint, heading }
-import ./symbols { label_shafts, lettering }
+import ./single_page
+import ./symbols { faint, label_shafts, lettering }
+import ./wording
 
 const route_color = "#a01a8c"
 
@@ -24,14 +25,11 @@ pub fn draw(maze: Maze, seed: u64) -> Text {
   building = maze.building
   labels = label_shafts(building.shafts.all)
   answer = Answer(maze, labels)
-  plans = draw_plans(building, labels, floor => answer.background(building, floor))
+  plans = single_page.draw_plans(building, labels, floor => answer.background(building, floor))
   directions = answer.directions.map(entry => entry.draw_roomy())
   itinerary = stack([layout.columns(directions, plans.width, 16), line(note, 14, faint)], 12)
-  title = title_of(maze)
-  layout.svg_file(title, stack([heading(title, maze, seed), plans, itinerary], 28))
+  single_page.draw(wording.key_title(maze), maze, seed, plans, itinerary)
 }
-
-pub fn title_of(maze: Maze) -> Text { "Key to a maze on {maze.building.floors} floors" }
 
 // What a key adds to its puzzle: the trails on each floor, and a list of the legs.
 pub type Answer { trails: List<List<Html>>, pub readonly directions: List<Entry> }

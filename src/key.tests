@@ -1,4 +1,5 @@
 import ./maze { judge }
+import ./puzzle
 import ./reader { Page, read_page }
 import ./samples { Order, sound }
 

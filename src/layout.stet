@@ -1,6 +1,5 @@
 // Arranges pieces of SVG on a page.
 import markup
-import ./frame { Frame }
 import ./symbols { placed }
 
 // A drawing whose top left corner is at the origin.
@@ -69,14 +68,6 @@ pub fn columns(blocks: [Block], width: Int, gap: Int) -> Block {
 
 fn columns_that_fit(blocks: [Block], width: Int, gap: Int) -> Int {
   max(1, (width + gap) / (widest(blocks) + gap))
-}
-
-const margin = 40
-
-pub fn svg_file(title: Str, body: Block) -> Text {
-  width = body.width + 2 * margin
-  height = body.height + 2 * margin
-  Frame { width, height, margin, shown_size: ("{width}", "{height}"), title }.around(body.content)
 }
 
 test "each row is as tall as its tallest block, and each column as wide as the widest of all" {

@@ -7,9 +7,9 @@ import ./layout { Block, beside, stack }
 import ./lines { line }
 import ./maze { Maze }
 import ./paper { Paper, mm, small_print }
-import ./puzzle { faint }
 import ./spread { Dimensions, Matter, Room, Spread }
-import ./symbols { label_shafts }
+import ./symbols { faint, label_shafts }
+import ./wording
 
 // A square's size is in tenths of a millimetre.
 pub table Kind | title: Str    | reference: Str   | smallest_square: Int {
@@ -44,11 +44,11 @@ pub fn Section.fit(kind: Kind, maze: Maze, seed: u64, paper: Paper) -> Section? 
   claim if result is some(section) { section.shows(kind, maze, seed) }
 
   (title, matter) = match kind {
-    :puzzle => (puzzle.title_of(maze), puzzle_matter(maze))
-    :key => (key.title_of(maze), key_matter(maze, paper))
+    :puzzle => (wording.puzzle_title(maze), puzzle_matter(maze))
+    :key => (wording.key_title(maze), key_matter(maze, paper))
   }
 
-  summary = draw_summary(title, puzzle.grade_and_seed(maze, seed), puzzle.challenge(maze))
+  summary = draw_summary(title, wording.grade_and_seed(maze, seed), wording.challenge(maze))
   Section {
     kind,
     maze: proof_only(maze),

@@ -1,11 +1,14 @@
 import ./entry { Entry }
+import ./legend
 import ./maker
 import ./maze { Grade }
 import ./outline { Outline }
 import ./page { expect_all_visible }
 import ./picture { Area, paint, paint_side_by_side, units_per_mm }
+import ./puzzle
 import ./reader { Page, read_open_book, read_page }
 import ./samples { Order }
+import ./single_page
 
 // Draws it as maze 3, from page 4 on, with its other half on page 9.
 fn print(kind: Kind, made: Maze, seed: u64, paper: Paper) -> List<Text> {
@@ -64,8 +67,10 @@ fn expect_same_as_single(seen: Page, page_width: Int, svg: Str) {
   expect elevator_lists(seen, page_width) == elevator_lists(single, Int.max_value())
   expect leg_list(seen) == leg_list(single)
 
-  legend = read_page(layout.svg_file("", puzzle.legend(true, 0)))
-  for words in single.words { expect seen.says(words.text()) != legend.says(words.text()) }
+  left_out = read_page(single_page.svg_file("", legend.draw(true, 0)))
+  for words in single.words {
+    expect seen.says(words.text()) != left_out.says(words.text())
+  }
 }
 
 fn expect_ready_to_print(kind: Kind, made: Maze, seed: u64, paper: Paper) {

@@ -3,6 +3,7 @@ import markup
 import ./shafts { Shaft }
 
 pub const ink = "#22262e"
+pub const faint = "#667080"
 
 pub fn placed(x: Int, y: Int, content: Html) -> Html {
   shift = "translate({x} {y})"
@@ -43,7 +44,7 @@ pub fn Mark.draw(self, label: Str) -> Html {
   color = match self {
     :up | :down => ink
     :stop => "#ffffff"
-    :skip => "#667080"
+    :skip => faint
   }
 
   "<g class='{@name}'>{shape}{lettering(label, color)}</g>"

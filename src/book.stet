@@ -3,30 +3,37 @@ import ./collection { Pick, are_all_different, are_as_listed, are_in_order }
 import ./layout { Block, stack }
 import ./legend
 import ./lines { line }
-import ./paging { FirstPage, Paging, Span }
+import ./paging { FirstPage, Paging, SectionId }
 import ./paper { Paper }
 import ./requests { Request }
 import ./section { Section }
 
-// Maze N is `picks[N - 1]`. The sections are their puzzles, and then their keys.
+// The picks are in the book's order. Each holds its own puzzle and key, and `paging` says which
+// pages those are on.
 pub type Book { paper: Paper, pub readonly picks: List<Pick>, paging: Paging }
-  claim @paging.spans.size == 2 * @picks.size
-  // A section has as many pages as it takes.
-  claim every index, span in @paging.spans {
-    (span.last > span.first) == section_at(@picks, index).takes_two()
+  claim @paging.spans.puzzles.size == @picks.size and @paging.spans.keys.size == @picks.size
+  // A puzzle or a key has as many pages as it takes.
+  claim every index, pick in @picks {
+    (puzzle, key) = (@paging.spans.puzzles[index], @paging.spans.keys[index])
+    (puzzle.last > puzzle.first) == pick.puzzle.takes_two()
+      and (key.last > key.first) == pick.key.takes_two()
   }
 
-fn section_at(picks: [Pick], index: Int) -> read Section {
-  if index < picks.size { picks[index].puzzle } else { picks[index - picks.size].key }
+fn Book.section(self, id: SectionId) -> read Section {
+  if id.kind is :puzzle { @picks[id.index].puzzle } else { @picks[id.index].key }
 }
 
 // The page that a puzzle refers to opens the key with the same number and the same maze, and the
 // other way around.
-pub proof fn references_lead_to_the_same_maze(book: Book, section: Int) {
-  require 0 <= section < 2 * book.picks.size
-  claim book.paging.content_of(book.other_page(section)) is :opening(other)
-    and book.maze_number(other) == book.maze_number(section)
-    and section_at(book.picks, other).is_other_half_of(section_at(book.picks, section))
+pub proof fn references_lead_to_the_same_maze(book: Book, id: SectionId) {
+  require 0 <= id.index < book.picks.size
+  claim book.paging.content_of(book.other_page(id)) is :opening(other)
+    and other.maze_number() == id.maze_number()
+    and book.section(other).is_other_half_of(book.section(id))
+
+  // Paging's claims are about the sections that it has.
+  prove book.paging.spans.has(id.other_half())
+  prove book.paging.content_of(book.other_page(id)) == :opening(id.other_half())
 }
 
 pub fn Book.new(requests: [Request], paper: Paper, seed: u64, first_page: FirstPage = 1) -> Book {
@@ -48,8 +55,11 @@ pub fn Book.new(requests: [Request], paper: Paper, seed: u64, first_page: FirstP
   }
 
   picks = collection.collect(requests, paper, seed)
-  takes_two = List.filled_by(2 * picks.size, index => section_at(picks, index).takes_two())
-  paging = Paging(takes_two, first_page)
+  paging = Paging(
+    puzzles: picks.map(pick => pick.puzzle.takes_two()),
+    keys: picks.map(pick => pick.key.takes_two()),
+    first_page: first_page,
+  )
   Book { paper, picks, paging }
 }
 
@@ -66,29 +76,20 @@ pub fn Book.draw_page(self, number: Int) -> Text {
   body = match @paging.content_of(number) {
     :instructions => how_to_play()
     :blank => layout.nothing()
-    :opening(section) =>
-      section_at(@picks, section).opening(@maze_number(section), @other_page(section))
-    :facing(section) =>
-      section_at(@picks, section).facing(@maze_number(section), @other_page(section))
+    :opening(id) => @section(id).opening(id.maze_number(), @other_page(id))
+    :facing(id) => @section(id).facing(id.maze_number(), @other_page(id))
   }
 
   @paper.draw_page(number, body)
 }
 
-fn Book.maze_number(self, section: Int) -> Int { min(section, @partner(section)) + 1 }
-
-// A puzzle's key, or a key's puzzle.
-fn Book.partner(self, section: Int) -> Int {
-  if section < @picks.size { section + @picks.size } else { section - @picks.size }
-}
-
-fn Book.other_page(self, section: Int) -> Int { @paging.spans[@partner(section)].first }
+fn Book.other_page(self, id: SectionId) -> Int { @paging.spans.of(id.other_half()).first }
 
 pub fn Book.contents(self) -> Text {
   var contents = ""
   for index, pick in @picks {
     about = "{pick.maze.grade.name}, {pick.maze.building.floors} floors"
-    (puzzle_pages, key_pages) = (@paging.spans[index], @paging.spans[@partner(index)])
+    (puzzle_pages, key_pages) = (@paging.spans.puzzles[index], @paging.spans.keys[index])
     contents.add(
       "Maze {index + 1}: {about}, puzzle {puzzle_pages.text()}, key {key_pages.text()}\n"
     )

@@ -11,9 +11,6 @@ pub type Floors = Int where it >= 2, "must be at least 2"
 // A cramped building may have no maze at all, so the search has to stop somewhere.
 pub const max_drafts = 1000
 
-// A seed that the program picks is short enough to copy from the page.
-pub const fresh_seeds = 1_000_000
-
 // Taking the longest of a few weeds out the mazes that earn their grade and do nothing else.
 const finalist_count = 3
 

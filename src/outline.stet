@@ -20,7 +20,7 @@ pub OutlineError is Shown {
       :empty => "the outline has no squares"
       :in_pieces => "the outline isn't all in one piece"
       :unknown_symbol(line) => "line {line} of the outline may have only #, periods and spaces"
-      :too_small(shape) => "--shape {shape} has to be at least {shape.min_width} squares wide and {shape.min_depth} deep"
+      :too_small(shape) => "--shape {shape} {shape.size_rule()}"
     }
   }
 }
@@ -34,6 +34,11 @@ pub table Shape | min_width: Int | min_depth: Int {
   h             | 3              | 3
   cross         | 3              | 3
   courtyard     | 3              | 3
+}
+
+// The end of the message for a shape that's too small, as an option or in a book's list.
+pub fn Shape.size_rule(self) -> LogLine {
+  "has to be at least {@min_width} squares wide and {@min_depth} deep"
 }
 
 fn Shape.covers(self, square: Square, width: Length, depth: Length) -> Bool {

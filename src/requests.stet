@@ -42,7 +42,7 @@ fn Problem.message(self) -> LogLine {
     :size => "the width and the depth have to be numbers from 1 up"
     :bad_outline(:unknown_symbol(_)) =>
       "a drawing may have only #, periods and spaces, and ends at a blank line"
-    :bad_outline(:too_small(shape)) => "the shape {shape} has to be at least {shape.min_width} squares wide and {shape.min_depth} deep"
+    :bad_outline(:too_small(shape)) => "the shape {shape} {shape.size_rule()}"
     :bad_outline(error) => error.text()
     :too_large => "the maze is too large for two pages"
   }

@@ -57,11 +57,7 @@ test "the list gives each leg's number, floor and ends, in bold on the goal's fl
 ) {
   answer = read_page(draw(order.maze(), order.seed))
   goal = answer.marks_of([:goal])[0].place
-
-  // The list is read down each column in turn.
-  listed = answer.entries()
-    .filter(((icon, _)) => icon.symbol is :number)
-    .sorted_by(((icon, _)) => (icon.figure.area.left, icon.figure.area.top))
+  listed = answer.listed_legs()
   legs = numbered_legs(answer)
   expect listed.size == legs.size
   for index, leg in legs {

@@ -1,12 +1,10 @@
 // What has to be true of a page, puzzle or key, for a person to be able to read it.
 import ./key
-import ./maker
 import ./maze { Maze }
-import ./outline { Outline }
 import ./picture { Area, Color, Figure, Picture, paint }
 import ./puzzle
 import ./reader { Page, read_page }
-import ./samples { Order }
+import ./samples { Order, rectangle }
 
 fn expect_all_on_paper(picture: Picture) {
   [paper, ..] = picture.figures else panic("a page isn't blank")
@@ -103,7 +101,7 @@ test "a single run's puzzle and key are legible" (order: Order) {
 }
 
 test "a tiny, narrow, shallow, wide or tall building's pages are legible, with the longest seed" {
-  (width, depth, floors) = each((3, 3, 3), (2, 20, 4), (20, 2, 2), (40, 6, 3), (5, 5, 40))
+  (floors, width, depth) = each((3, 3, 3), (4, 2, 20), (2, 20, 2), (3, 40, 6), (40, 5, 5))
   seed = u64.max_value()
-  expect_legible(maker.make(Outline.of_shape(:rectangle, width, depth), floors, :easy, seed), seed)
+  expect_legible(rectangle(floors, width, depth, :easy, seed), seed)
 }

@@ -6,7 +6,7 @@ import ./maker
 import ./meddling { fail_next_disk_call, meddle_at_each_step, put_in }
 import ./outline { Outline }
 import ./puzzle
-import ./samples { drawing }
+import ./samples { drawing, rectangle }
 
 test "no puzzle is saved or printed without its key, and no key without its puzzle" with scenarios {
   old_text = "########\n".repeat(8)
@@ -34,7 +34,7 @@ test "whenever it's stopped or the disk fails, a run gives both the puzzle and t
   set_time_limit(120s)
   (is_printed, old_names) = (each(false, true), each([], ["k.svg"], ["k.svg", "m.svg"]))
   is_signal = each(false, true)
-  made = maker.make(Outline.of_shape(:rectangle, 3, 3), 2, :easy, 1)
+  made = rectangle(2, 3, 3, :easy, 1)
   before = Map.of(old_names, name => ("{name}", "an old {name}"))
   var after = copy before, exit_codes = Set<Int>()
   after["k.svg"] = key.draw(made, 1)

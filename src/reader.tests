@@ -89,14 +89,15 @@ pub fn Page.area_of(self, place: Place) -> Area {
   Area { left, top, right: left + @pitch, bottom: top + @pitch }
 }
 
+// The size of a square on a single run's page. It's the tests' own figure, and not the drawing's.
+const single_pitch = 30
+
+// A single run leaves a row free south of every plan, so that they're all the same size.
 pub fn read_page(svg: Str) -> Page {
   picture = paint(svg)
-  plans = find_plans(picture, 30)
-  read_figures(picture, Page {
-    pitch: 30,
-    plans,
-    grounds: plans.map(plan => with_forecourt(plan, 30)),
-  })
+  plans = find_plans(picture, single_pitch)
+  grounds = plans.map(plan => with_forecourt(plan, single_pitch))
+  read_figures(picture, Page { pitch: single_pitch, plans, grounds })
 }
 
 // Reads one page of a book, or two that lie open. A square is as long as any piece of wall.
@@ -106,11 +107,11 @@ pub fn read_open_book(picture: Picture) -> Page {
   [from, to] = pieces[0] else panic("a piece of wall is straight")
   pitch = to.x - from.x + to.y - from.y
   plans = find_plans(picture, pitch)
-  read_figures(picture, Page {
-    pitch,
-    plans,
-    grounds: [with_forecourt(plans[0], pitch)] + plans[1..],
-  })
+
+  // Room is scarce in a book, so only floor 1 has a row free to its south, for the arrow. On any
+  // other floor, what's there is a list and not part of the plan.
+  grounds = [with_forecourt(plans[0], pitch)] + plans[1..]
+  read_figures(picture, Page { pitch, plans, grounds })
 }
 
 fn read_figures(picture: Picture, take page: Page) -> Page {
@@ -218,6 +219,13 @@ pub fn Page.entries(self) -> List<(Icon, Figure)> {
       else panic("a symbol has a caption")
     (icon, caption)
   })
+}
+
+// A key's list of legs, which is read down each column in turn.
+pub fn Page.listed_legs(self) -> List<(Icon, Figure)> {
+  @entries()
+    .filter(((icon, _)) => icon.symbol is :number)
+    .sorted_by(((icon, _)) => (icon.figure.area.left, icon.figure.area.top))
 }
 
 // Where a reader could go: through any gap in the walls, and between landings with the same letter.

@@ -68,6 +68,10 @@ pub fn with_shaft(building: Building, added: Shaft) -> Building {
   Building { ..building, shafts, passages }
 }
 
+pub fn rectangle(floors: Int, width: Int, depth: Int, grade: Grade, seed: u64) -> Maze {
+  maker.make(Outline.of_shape(:rectangle, width, depth), floors, grade, seed)
+}
+
 pub type Side = Int where 8 <= it <= 12
 pub type FewFloors = Int where 2 <= it <= 6
 

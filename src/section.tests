@@ -1,13 +1,10 @@
 import ./entry { Entry }
 import ./legend
-import ./maker
-import ./maze { Grade }
-import ./outline { Outline }
 import ./page { expect_all_visible }
 import ./picture { Area, paint, paint_side_by_side, units_per_mm }
 import ./puzzle
 import ./reader { Page, read_open_book, read_page }
-import ./samples { Order }
+import ./samples { Order, rectangle }
 import ./single_page
 
 // Draws it as maze 3, from page 4 on, with its other half on page 9.
@@ -50,12 +47,8 @@ fn elevator_lists(seen: Page, page_width: Int) -> List<Text> {
   })
 }
 
-// The list is read down each column in turn.
 fn leg_list(seen: Page) -> List<Text> {
-  seen.entries()
-    .filter(((icon, _)) => icon.symbol is :number)
-    .sorted_by(((icon, _)) => (icon.figure.area.left, icon.figure.area.top))
-    .map(((icon, caption)) => "{icon.label()} {caption.text()} {caption.is_bold}")
+  seen.listed_legs().map(((icon, caption)) => "{icon.label()} {caption.text()} {caption.is_bold}")
 }
 
 // Other tests hold a single run's pages to the rules, so a book's only have to show the same.
@@ -103,10 +96,6 @@ test "a puzzle or a key is ready to print, and shows all that a single run's doe
 ) {
   set_time_limit(120s)
   expect_ready_to_print(kind, order.maze(), order.seed, paper)
-}
-
-fn rectangle(floors: Int, width: Int, depth: Int, grade: Grade, seed: u64) -> Maze {
-  maker.make(Outline.of_shape(:rectangle, width, depth), floors, grade, seed)
 }
 
 test "a tiny, narrow, wide, deep or tall building is ready to print, with the longest seed" {

@@ -5,10 +5,10 @@ import ./key
 import ./maker
 import ./outline { Outline }
 import ./puzzle
-import ./samples { drawing }
+import ./samples { drawing, rectangle }
 
 test "by default a single run makes a medium maze on four floors of 12 by 12" with scenarios {
-  made = maker.make(Outline.of_shape(:rectangle, 12, 12), 4, :medium, 5)
+  made = rectangle(4, 12, 12, :medium, 5)
   with_files([], () => {
     expect run_command("--seed 5").stdout == puzzle.draw(made, 5)
   })

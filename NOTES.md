@@ -43,6 +43,5 @@ These are in a user's words. The first seven are about every maze, alone or in a
 - If the puzzle and the key both go into pipes, or to one terminal, the puzzle comes first. Otherwise the key does.
 - A book's folder has to be empty whatever the first page, so my own pages go in afterward, and only one of two runs into it saves a book. It's looked at after the list and before any maze is made, but a missing one is only created once the mazes are.
 - A run removes its pages, and exits with 3, if one of them is deleted while it saves. Whenever it removes them, it leaves any that someone has replaced or edited, and the folder itself.
-- A run that's stopped just as it finishes may keep its work: both the puzzle and the key, or all of a book's pages. The pages also stay if only printing the contents fails.
-- With `--key`, a run that's stuck on a pipe takes about a second to stop at Ctrl-C.
+- With `--key`, a run that's stuck on a pipe takes about a second to stop at Ctrl-C. One that's stopped just as it finishes keeps both new files.
 - Closing the terminal is treated like Ctrl-C. A signal that the run was told to ignore, as by `nohup`, is still ignored.

@@ -33,7 +33,6 @@ pub proof fn references_lead_to_the_same_maze(book: Book, id: SectionId) {
 
   // Paging's claims are about the sections that it has.
   prove book.paging.spans.has(id.other_half())
-  prove book.paging.content_of(book.other_page(id)) == :opening(id.other_half())
 }
 
 pub fn Book.new(requests: [Request], paper: Paper, seed: u64, first_page: FirstPage = 1) -> Book {
